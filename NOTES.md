@@ -1,0 +1,19 @@
+# Notes
+
+## Open questions
+- **What should an infinite cell do?** The spec only names NaN as special. An infinity counts as a
+  reading, so it makes each parent above it infinite. Where +inf and -inf meet there's no mean, and
+  IEEE's NaN would hide real cells, so that parent is 0. Refusing such rasters is the other choice.
+
+## Rules that must always hold
+1. A parent is a hole (NaN) exactly when all of its children are holes.
+2. A parent's coverage is the number of real cells of the original raster beneath it.
+3. A parent is never below the smallest of its present children, or above the largest.
+4. A parent is the mean of its children, each weighted by its coverage, rounded to 16 bits once.
+5. Each level's width and height are the previous level's halved and rounded up, down to 1 by 1.
+6. My raster is never changed, and a run that fails never leaves me half a pyramid.
+
+## Other rules
+- Any NaN in the input is a hole, whatever its sign and payload. A hole is written as 0x7e00.
+- A level is pooled from the previous level's 16-bit means, and not from the original cells.
+- A mean is worked out in 64-bit floats, and rounded to the nearest half float, with ties to even.
