@@ -1,0 +1,46 @@
+// One cell of a pyramid, and the rule that pools a block of four into their parent.
+import half { F16 }
+
+// `coverage` is how many real cells of the original raster lie beneath this one.
+pub data Cell { mean: F16, coverage: Int }
+
+// A cell with no data beneath it. It also stands in for a child that's beyond a level's edge.
+pub const hole = Cell { mean: F16.from_bits(0x7e00), coverage: 0 }
+
+// A cell of the original raster, which covers only itself.
+pub inline fn Cell.original(value: F16) -> Cell {
+  claim result.is_sound() and result.mean == value and result.coverage <= 1
+
+  Cell { mean: value, coverage: if value.to_f32().is_nan() { 0 } else { 1 } }
+}
+
+pub spec fn Cell.is_nan(self) -> Bool { @mean.to_f32().is_nan() }
+
+// Whether the mean and the coverage agree about whether there's any data.
+pub spec fn Cell.is_sound(self) -> Bool { @coverage >= 0 and @is_nan() == (@coverage == 0) }
+
+// Returns the parent of a block, whose upper row is a and b, and whose lower row is c and d.
+pub inline fn pool(a: Cell, b: Cell, c: Cell, d: Cell) -> Cell {
+  spec are_sound = a.is_sound() and b.is_sound() and c.is_sound() and d.is_sound()
+  claim result.coverage == a.coverage + b.coverage + c.coverage + d.coverage
+  claim if are_sound { result.is_sound() }
+  claim if are_sound {
+    result.is_nan() == (a.is_nan() and b.is_nan() and c.is_nan() and d.is_nan())
+  }
+
+  total = (a.total() + b.total()) + (c.total() + d.total())
+  coverage = a.coverage + b.coverage + c.coverage + d.coverage
+  Cell { mean: if coverage == 0 { hole.mean } else { rounded(total / F64(coverage)) }, coverage }
+}
+
+// The sum of the readings that the cell stands for. An F32 would round this product.
+inline fn Cell.total(self) -> F64 {
+  if @coverage == 0 { 0.0 } else { F64(@mean.to_f32()) * F64(@coverage) }
+}
+
+// A mean is only NaN where +inf met -inf. Those cancel, since a NaN would mark a hole.
+inline fn rounded(mean: F64) -> F16 {
+  claim not result.to_f32().is_nan()
+
+  F16.from_f64(if mean.is_nan() { 0.0 } else { mean })
+}
