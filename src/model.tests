@@ -1,0 +1,119 @@
+// A slow pyramid, written from the spec in exact integers, and rasters to try it on. It calls none
+// of the program's code. A cell is the bits of a half float.
+import random
+
+pub data Grid { width: Int, height: Int, cells: List<u16> }
+pub data ModelLevel { grid: Grid, coverage: List<Int> }
+
+const nan: u16 = 0x7e00
+const infinity: u16 = 0x7c00
+const sign: u16 = 0x8000
+
+fn is_nan(bits: u16) -> Bool { bits & ~sign > infinity }
+
+// A finite half float is a whole number of these units, which are 2^-24.
+fn units(bits: u16) -> Int {
+  (exponent, fraction) = (Int((bits >> 10) & 31), Int(bits & 1023))
+  size = if exponent == 0 { fraction } else { (1024 + fraction) << (exponent - 1) }
+  if bits & sign == 0 { size } else { -size }
+}
+
+// Returns the half float that's nearest to total / weight units, or the even one in a tie.
+fn nearest(total: Int, weight: Int) -> u16 {
+  if total < 0 { return sign | nearest(-total, weight) }
+  var below: u16 = 0
+  for bit in reverse 0..15 {
+    larger = below | (u16(1) << bit)
+    if units(larger) * weight <= total { below = larger }
+  }
+
+  (down, up) = (total - units(below) * weight, units(below + 1) * weight - total)
+  if down < up or (down == up and below % 2 == 0) { below } else { below + 1 }
+}
+
+// Takes the present children, each with its weight.
+fn weighted_mean(children: [(u16, Int)]) -> u16 {
+  if children.is_empty() { return nan }
+  values = children.map(child => child.0)
+  if values.has(infinity) {
+    return if values.has(sign | infinity) { 0 } else { infinity }
+  }
+
+  if values.has(sign | infinity) { return sign | infinity }
+  if values == [sign, sign, sign, sign] { return sign }  // Only four -0s add up to -0.
+  nearest(children.sum(child => units(child.0) * child.1), children.sum(child => child.1))
+}
+
+// Returns the indexes of the cells in square (x, y), when the grid is cut into squares of this
+// side.
+fn Grid.square(self, x: Int, y: Int, side: Int) -> List<Int> {
+  var indexes = List<Int>()
+  for row in y * side..min((y + 1) * side, @height) {
+    for column in x * side..min((x + 1) * side, @width) { indexes.push(row * @width + column) }
+  }
+
+  indexes
+}
+
+// Returns every level above the original, finest first.
+pub fn pyramid(original: Grid) -> List<ModelLevel> {
+  var levels = List<ModelLevel>(), side = 1
+  var grid = original, weights = List.filled(original.cells.size, 1)
+  while grid.cells.size > 1 {
+    side *= 2
+    (width, height) = (grid.width.ceil_div(2), grid.height.ceil_div(2))
+    var cells = List<u16>(), coverage = List<Int>()
+    for y in 0..height {
+      for x in 0..width {
+        present = grid.square(x, y, 2).filter(i => not is_nan(grid.cells[i]))
+        cells.push(weighted_mean(present.map(i => (grid.cells[i], weights[i]))))
+        coverage.push(original.square(x, y, side).count(i => not is_nan(original.cells[i])))
+      }
+    }
+
+    grid = Grid { width, height, cells }
+    weights = coverage
+    levels.push(ModelLevel { grid, coverage })
+  }
+
+  levels
+}
+
+pub fn Grid.bytes(self) -> List<u8> {
+  var bytes = List<u8>()
+  for bits in @cells { bytes.put_le16(bits) }
+  bytes
+}
+
+// Up to this side, 64-bit floats are precise enough to round every mean as exact integers do.
+pub type SmallSide = Int where 1 <= it <= 60
+pub type Percent = Int where 0 <= it <= 100
+pub type Readings = temperatures | any_finite | extremes
+
+pub data Sample {
+  width: SmallSide,
+  height: SmallSide,
+  holes: Percent,
+  readings: Readings,
+  seed: u32,
+}
+
+const extremes: [u16; 8] = [0, 1, 0x03ff, 0x0400, 0x3c00, 0x7bfe, 0x7bff, 0x7c00]
+
+pub fn Sample.grid(self) -> Grid {
+  var rng = random.new(@seed), cells = List<u16>()
+  for _ in 0..@width * @height {
+    any_sign = if rng.below(2) == 0 { u16(0) } else { sign }
+    reading = match @readings {
+      :temperatures => u16(0x4c00 + rng.below(200))
+      :any_finite => any_sign | u16(rng.below(0x7c00))
+      :extremes => any_sign | extremes[rng.below(extremes.size)]
+    }
+
+    cells.push(
+      if rng.below(100) < @holes { any_sign | u16(0x7c01 + rng.below(1023)) } else { reading }
+    )
+  }
+
+  Grid { width: @width, height: @height, cells }
+}
