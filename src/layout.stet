@@ -1,0 +1,86 @@
+// The two file layouts, which README.md describes. Every number is little-endian.
+import ./level { Level }
+import ./shape { Shape, Side }
+
+pub const header_size = 12
+
+const raster_magic = "NDR1"
+const pyramid_magic = "NDP1"
+
+// Counts are at most 4^3 up to this level, so they're stored in one byte. The levels above it have
+// 1/64 of the pyramid's cells, so eight bytes there cost little, and never overflow.
+const last_narrow_level = 3
+
+pub type BadRaster = not_a_raster | no_cells | wrong_size(shape: Shape, file_size: Size)
+
+BadRaster is Shown {
+  fn text(self) -> Text {
+    match self {
+      :not_a_raster => "it doesn't begin with a raster's {header_size}-byte {raster_magic} header"
+      :no_cells => "its width or height is 0"
+      :wrong_size(shape, file_size) => {
+        needed = header_size + 2 * i128(shape.width) * i128(shape.height)
+        "a raster of {shape} has {needed} bytes, but this file has {file_size}"
+      }
+    }
+  }
+}
+
+// Returns the shape of the raster whose file begins with `start`.
+pub fn read_header(start: [u8], file_size: Size) -> Shape fails BadRaster {
+  claim never panics
+  claim succeeds == is_raster(start, file_size)
+  claim if succeeds {
+    result.width == start.load_le32(4) and result.height == start.load_le32(8)
+  }
+
+  if start.size < header_size or not start.starts_with(raster_magic) { fail :not_a_raster }
+  width = Side.of(start.load_le32(4)) else fail :no_cells
+  height = Side.of(start.load_le32(8)) else fail :no_cells
+  shape = Shape { width, height }
+  if header_size + 2 * i128(width) * i128(height) != file_size {
+    fail :wrong_size(shape, file_size)
+  }
+
+  shape
+}
+
+spec fn is_raster(start: [u8], file_size: Int) -> Bool {
+  start.size >= 12
+    and start[..4] == "NDR1".bytes
+    and start.load_le32(4) > 0
+    and start.load_le32(8) > 0
+    and file_size == 12 + 2 * Int(start.load_le32(4)) * Int(start.load_le32(8))
+}
+
+pub fn pyramid_header(original: Shape) -> List<u8> {
+  concat([pyramid_magic, u32(original.width).le_bytes(), u32(original.height).le_bytes()])
+}
+
+// The first level above the original raster is number 1.
+pub fn level_header(number: Int, shape: Shape) -> List<u8> {
+  [shape.width, shape.height, count_size(number)].flat_map(field => copy u32(field).le_bytes()[..])
+}
+
+fn count_size(number: Int) -> Size {
+  if number <= last_narrow_level { 1 } else { 8 }
+}
+
+// Returns each row's means followed by its coverage counts.
+pub simd fn level_rows(number: Int, level: Level) -> List<u8> {
+  (width, size) = (level.shape.width, count_size(number))
+  var bytes = List.filled(level.means.size * (2 + size), u8(0))
+  for y in 0..level.shape.height {
+    row = level.row(y)
+    edit out = bytes.chunk(y, width * (2 + size))
+    for x, mean in row.means { out.store_le16(2 * x, mean.bits()) }
+    edit counts = out[2 * width..]
+    if size == 1 {
+      for x, count in row.coverage { counts[x] = u8(count) }
+    } else {
+      for x, count in row.coverage { counts.store_le64(8 * x, u64(count)) }
+    }
+  }
+
+  bytes
+}

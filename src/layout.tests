@@ -1,0 +1,33 @@
+import half { F16 }
+
+fn header(width: u32, height: u32) -> List<u8> {
+  concat(["NDR1", width.le_bytes(), height.le_bytes()])
+}
+
+test "a header has to match the size of its file" {
+  shape = Shape { width: 5, height: 3 }
+  expect read_header(header(5, 3), 42) == shape
+  file_size = each(12, 41, 43)
+  expect read_header(header(5, 3), file_size) fails BadRaster.wrong_size(shape, file_size)
+}
+
+test "a damaged header is refused" {
+  expect read_header(header(1, 1)[..11], 11) fails :not_a_raster
+  expect read_header(pyramid_header(Shape { width: 1, height: 1 }), 14) fails :not_a_raster
+  expect read_header(header(0, 3), 12) fails :no_cells
+  expect read_header(header(3, 0), 12) fails :no_cells
+
+  // The size of these cells doesn't fit in an Int.
+  expect read_header(header(1 << 31, 1 << 31), 12) fails :wrong_size(_, _)
+}
+
+test "a row has its means and then its counts, which widen after level 3" {
+  means = [0x3c00, 0x7e00].map(bits => F16.from_bits(u16(bits)))
+  narrow = Level { shape: Shape { width: 1, height: 2 }, means, coverage: [64, 0] }
+  expect level_header(3, narrow.shape) == [1, 0, 0, 0, 2, 0, 0, 0, 1, 0, 0, 0]
+  expect level_rows(3, narrow) == [0, 0x3c, 64, 0, 0x7e, 0]
+
+  wide = Level { shape: Shape { width: 2, height: 1 }, means, coverage: [(1 << 32) + 2, 0] }
+  expect level_header(4, wide.shape) == [2, 0, 0, 0, 1, 0, 0, 0, 8, 0, 0, 0]
+  expect level_rows(17, wide) == [0, 0x3c, 0, 0x7e, 2, 0, 0, 0, 1, 0, 0, 0, 0, 0, 0, 0, 0, 0, 0, 0]
+}
