@@ -117,3 +117,23 @@ pub fn Sample.grid(self) -> Grid {
 
   Grid { width: @width, height: @height, cells }
 }
+
+pub fn Grid.raster_file(self) -> List<u8> {
+  concat(["NDR1", u32(@width).le_bytes(), u32(@height).le_bytes(), @bytes()])
+}
+
+pub fn Grid.pyramid_file(self) -> List<u8> {
+  var file = concat(["NDP1", u32(@width).le_bytes(), u32(@height).le_bytes()])
+  for index, level in pyramid(self) {
+    (width, count_size) = (level.grid.width, if index < 3 { 1 } else { 8 })
+    for field in [width, level.grid.height, count_size] { file.put_le32(u32(field)) }
+    for start in 0..level.coverage.size by width {
+      for bits in level.grid.cells[start..start + width] { file.put_le16(bits) }
+      for count in level.coverage[start..start + width] {
+        file.extend(u64(count).le_bytes()[..count_size])
+      }
+    }
+  }
+
+  file
+}

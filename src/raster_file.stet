@@ -1,0 +1,26 @@
+// A raster on disk, which is read a run of rows at a time.
+import io
+import ./layout { header_size }
+import ./raster { Raster }
+import ./shape { Shape, Side }
+
+pub type RasterFile { file: io.File, pub readonly shape: Shape }
+
+// Opens the file and checks its header against its size, so that a header can't ask for more memory
+// than the file would fill. Fails if the file changes while `use` runs.
+pub fn with_open<T: Owned, E>(path: Path, use: fn(RasterFile) -> T fails E) -> T {
+  file = io.open(path)
+  size = file.size()
+  start = file.read_exact(0, min(size, header_size)) else fail file.error(:changed)
+  source = RasterFile { shape: layout.read_header(start, size), file }
+  source.file.fail_if_changed(() => use(source))
+}
+
+pub fn RasterFile.read_rows(self, top: Size, height: Side) -> Raster {
+  require top + height <= @shape.height
+
+  row_size = 2 * @shape.width
+  bytes = @file.read_exact(header_size + top * row_size, height * row_size)
+    else fail @file.error(:changed)
+  Raster { shape: Shape { width: @shape.width, height }, bytes }
+}
