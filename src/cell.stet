@@ -4,8 +4,10 @@ import half { F16 }
 // `coverage` is how many real cells of the original raster lie beneath this one.
 pub data Cell { mean: F16, coverage: Int }
 
+const hole_bits: u16 = 0x7e00
+
 // A cell with no data beneath it. It also stands in for a child that's beyond a level's edge.
-pub const hole = Cell { mean: F16.from_bits(0x7e00), coverage: 0 }
+pub const hole = Cell { mean: F16.from_bits(hole_bits), coverage: 0 }
 
 // A cell of the original raster, which covers only itself.
 pub inline fn Cell.original(value: F16) -> Cell {
@@ -19,23 +21,35 @@ pub spec fn Cell.is_nan(self) -> Bool { @mean.to_f32().is_nan() }
 // Whether the mean and the coverage agree about whether there's any data.
 pub spec fn Cell.is_sound(self) -> Bool { @coverage >= 0 and @is_nan() == (@coverage == 0) }
 
+// Whether each of a block's cells is sound, and together they cover no more cells than a file
+// holds.
+pub spec fn is_sound_block(a: Cell, b: Cell, c: Cell, d: Cell) -> Bool {
+  a.is_sound()
+    and b.is_sound()
+    and c.is_sound()
+    and d.is_sound()
+    and a.coverage + b.coverage + c.coverage + d.coverage <= 1 << 56
+}
+
 // Returns the parent of a block, whose upper row is a and b, and whose lower row is c and d.
 pub inline fn pool(a: Cell, b: Cell, c: Cell, d: Cell) -> Cell {
-  spec are_sound = a.is_sound() and b.is_sound() and c.is_sound() and d.is_sound()
-  claim result.coverage == a.coverage + b.coverage + c.coverage + d.coverage
-  claim if are_sound { result.is_sound() }
-  claim if are_sound {
-    result.is_nan() == (a.is_nan() and b.is_nan() and c.is_nan() and d.is_nan())
+  claim never panics
+  claim if is_sound_block(a, b, c, d) {
+    result.is_sound()
+      and result.coverage == a.coverage + b.coverage + c.coverage + d.coverage
+      and result.is_nan() == (a.is_nan() and b.is_nan() and c.is_nan() and d.is_nan())
   }
 
-  total = (a.total() + b.total()) + (c.total() + d.total())
-  coverage = a.coverage + b.coverage + c.coverage + d.coverage
-  Cell { mean: if coverage == 0 { hole.mean } else { rounded(total / F64(coverage)) }, coverage }
+  // This never wraps in a sound block. An overflow guard would keep loops from being vectorized,
+  // and so would moving the division under the `if`.
+  coverage = a.coverage +% b.coverage +% c.coverage +% d.coverage
+  mean = ((a.total() + b.total()) + (c.total() + d.total())) / F64(coverage)
+  Cell { mean: if coverage == 0 { F16.from_bits(hole_bits) } else { rounded(mean) }, coverage }
 }
 
 // The sum of the readings that the cell stands for. An F32 would round this product.
 inline fn Cell.total(self) -> F64 {
-  if @coverage == 0 { 0.0 } else { F64(@mean.to_f32()) * F64(@coverage) }
+  F64(if @coverage == 0 { F32(0) } else { @mean.to_f32() }) * F64(@coverage)
 }
 
 // A mean is only NaN where +inf met -inf. Those cancel, since a NaN would mark a hole.

@@ -21,18 +21,21 @@ pub fn Level.row(self, y: Size) -> Row {
   Row { means: @means[start..end], coverage: @coverage[start..end] }
 }
 
+// The parent of the block whose top left cell is at (2x, 2y).
+pub spec fn Level.pooled(self, x: Int, y: Int) -> Cell {
+  pool(
+    @cell(2 * x, 2 * y),
+    @cell(2 * x + 1, 2 * y),
+    @cell(2 * x, 2 * y + 1),
+    @cell(2 * x + 1, 2 * y + 1),
+  )
+}
+
 // Returns the next coarser level.
 pub fn Level.halved(self) -> Level {
   claim @shape.halves_to(result.shape)
   claim every y in 0..result.shape.height {
-    every x in 0..result.shape.width {
-      result.cell(x, y) == pool(
-        @cell(2 * x, 2 * y),
-        @cell(2 * x + 1, 2 * y),
-        @cell(2 * x, 2 * y + 1),
-        @cell(2 * x + 1, 2 * y + 1),
-      )
-    }
+    every x in 0..result.shape.width { result.cell(x, y) == @pooled(x, y) }
   }
 
   shape = @shape.halved()
@@ -40,12 +43,7 @@ pub fn Level.halved(self) -> Level {
   var coverage = List.filled(means.size, 0)
   for y in 0..shape.height {
     (start, end) = (y * shape.width, y * shape.width + shape.width)
-    rows.plain_pool_rows(
-      @row(2 * y),
-      @row(2 * y + 1),
-      edit means[start..end],
-      edit coverage[start..end],
-    )
+    rows.pool_rows(@row(2 * y), @row(2 * y + 1), edit means[start..end], edit coverage[start..end])
   }
 
   Level { shape, means, coverage }
