@@ -9,6 +9,7 @@ import ./layout
 import ./level { Level }
 import ./raster { Raster }
 import ./raster_file { RasterFile }
+import ./report { LevelTime }
 import ./shape { Shape }
 
 const strip_levels = 4
@@ -18,17 +19,23 @@ const strip_alignment = 1 << strip_levels
 
 const usual_strip_cells = 1 << 18
 
-// Consecutive levels of some rows: each one as it's written to the file, and the last as cells too.
-type Pooled { encoded: List<List<u8>>, coarsest: Level }
+// Consecutive levels of some rows: each one as it's written to the file, how long each took, and
+// the last as cells too.
+type Pooled { encoded: List<List<u8>>, times: List<Duration>, coarsest: Level }
 
 // The first level has three quarters of the output, and is written as it comes. The others wait.
 type Progress { out: Writer, strips: List<Pooled> = [] }
 
-// A strip has about `strip_cells` cells, which doesn't affect what's written.
-pub fn write_pyramid(source: RasterFile, edit out: Writer, strip_cells: Size = usual_strip_cells) {
+// Returns the time that each level took to pool and encode, added up over the cores. A strip has
+// about `strip_cells` cells, which doesn't affect what's written.
+pub fn write_pyramid(
+  source: RasterFile,
+  edit out: Writer,
+  strip_cells: Size = usual_strip_cells,
+) -> List<LevelTime> {
   out.add(layout.pyramid_header(source.shape))
   shapes = source.shape.coarser()
-  if shapes.is_empty() { return }
+  if shapes.is_empty() { return [] }
   depth = min(strip_levels, shapes.size)
 
   out.add(layout.level_header(1, shapes[0]))
@@ -39,12 +46,22 @@ pub fn write_pyramid(source: RasterFile, edit out: Writer, strip_cells: Size = u
     for strip in strips { out.add(strip.encoded[index]) }
   }
 
+  var times = List.filled(depth, 0s)
+  for strip in strips {
+    for index, time in strip.times { times[index] += time }
+  }
+
   var level = joined(shapes[depth - 1], strips)
   for index in depth..shapes.size {
+    start = Clock.monotonic()
     level = level.halved()
+    encoded = layout.level_rows(index + 1, level)
+    times.push(Clock.monotonic() - start)
     out.add(layout.level_header(index + 1, shapes[index]))
-    out.add(layout.level_rows(index + 1, level))
+    out.add(encoded)
   }
+
+  List.filled_by(shapes.size, index => LevelTime { shape: shapes[index], time: times[index] })
 }
 
 // Returns the strips from top to bottom, each pooled `depth` times, without their first levels.
@@ -73,14 +90,17 @@ fn write_first_level(
 }
 
 fn pool_strip(strip: Raster, depth: Int) -> Pooled {
-  var level = strip.halved()
-  var encoded: List<List<u8>> = [layout.level_rows(1, level)]
-  for number in 2..=depth {
-    level = level.halved()
+  var encoded = List<List<u8>>(), times = List<Duration>()
+  var start = Clock.monotonic(), level = strip.halved()
+  for number in 1..=depth {
+    if number > 1 { level = level.halved() }
     encoded.push(layout.level_rows(number, level))
+    end = Clock.monotonic()
+    times.push(end - start)
+    start = end
   }
 
-  Pooled { encoded, coarsest: level }
+  Pooled { encoded, times, coarsest: level }
 }
 
 fn joined(shape: Shape, strips: [Pooled]) -> Level {

@@ -8,7 +8,7 @@ with Fs, Disk, FileInfo, FileControl = FakeDisk.new()
 fn built(grid: Grid, strip_cells: Size) -> List<u8> {
   io.save("raster", grid.raster_file())
   file_changes.save_by_writer("pyramid", (edit out) => {
-    raster_file.with_open("raster", source => write_pyramid(source, edit out, strip_cells))
+    _ = raster_file.with_open("raster", source => write_pyramid(source, edit out, strip_cells))
   })
 
   io.read("pyramid")

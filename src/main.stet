@@ -5,6 +5,7 @@ import system
 import ./build
 import ./layout
 import ./raster_file
+import ./report
 
 // Builds mean-pooled mip levels of a half-float raster, in which NaN marks missing data.
 type Command =
@@ -16,9 +17,16 @@ type OutputIsInput {}
 
 fn build_file(raster: Path, pyramid: Path) {
   if io.is_same_file(raster, pyramid) { fail OutputIsInput {} }
+  start = Clock.monotonic()
+  var times = List<report.LevelTime>()
   file_changes.save_by_writer(pyramid, (edit out) => {
-    raster_file.with_open(raster, source => build.write_pyramid(source, edit out))
+    times = raster_file.with_open(raster, source => build.write_pyramid(source, edit out))
   })
+
+  elapsed = Clock.monotonic() - start
+  Console.print(
+    "{report.table_of(times)}built in {report.milliseconds(elapsed)}, with reading and writing"
+  )
 }
 
 fn report_error(exit_code: u8, message: Str) -> u8 {

@@ -30,6 +30,24 @@ test "the pyramid's file matches the model's" (sample: Sample) with scenarios {
   })
 }
 
+// On the simulated machine, computing takes no time, and saving a file takes 10 ms.
+const land_table = """
+  level      width     height      core time
+      1         10         18       0.000 ms
+      2          5          9       0.000 ms
+      3          3          5       0.000 ms
+      4          2          3       0.000 ms
+      5          1          2       0.000 ms
+      6          1          1       0.000 ms
+  """
+
+test "a build reports each level's time" with scenarios {
+  with_tool(() => {
+    expect run_command("build land out")
+      == CommandResult { stdout: "{land_table}\nbuilt in 10.000 ms, with reading and writing\n" }
+  })
+}
+
 test "a single cell has no coarser levels" with scenarios {
   with_tool(() => {
     write_file("in", sample_grid(1, 1).raster_file())
