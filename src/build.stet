@@ -10,9 +10,9 @@ import ./level { Level }
 import ./raster { Raster }
 import ./raster_file { RasterFile }
 import ./report { LevelTime }
-import ./shape { Shape }
+import ./shape { Shape, Side }
 
-const strip_levels = 4
+pub const strip_levels = 4
 
 // Strips begin at multiples of this row, so that no block of those levels straddles two of them.
 const strip_alignment = 1 << strip_levels
@@ -64,6 +64,10 @@ pub fn write_pyramid(
   List.filled_by(shapes.size, index => LevelTime { shape: shapes[index], time: times[index] })
 }
 
+pub fn rows_per_strip(shape: Shape, strip_cells: Size = usual_strip_cells) -> Side {
+  min(max(strip_cells / shape.width, 1).round_up(strip_alignment), shape.height)
+}
+
 // Returns the strips from top to bottom, each pooled `depth` times, without their first levels.
 fn write_first_level(
   source: RasterFile,
@@ -72,7 +76,7 @@ fn write_first_level(
   edit out: Writer,
 ) -> List<Pooled> {
   height = source.shape.height
-  strip_height = max(strip_cells / source.shape.width, 1).round_up(strip_alignment)
+  strip_height = rows_per_strip(source.shape, strip_cells)
   tops = List.filled_by(height.ceil_div(strip_height), index => index * strip_height)
   done = cores.fold(
     tops,

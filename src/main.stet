@@ -3,6 +3,7 @@ import file_changes
 import io
 import system
 import ./build
+import ./estimate
 import ./layout
 import ./raster_file
 import ./report
@@ -10,6 +11,7 @@ import ./report
 // Builds mean-pooled mip levels of a half-float raster, in which NaN marks missing data.
 type Command =
   | build(raster: cli.File, pyramid: cli.File)  // write every coarser level, with its coverage
+  | estimate(raster: cli.File)  // predict each level's time from a few rows, and write nothing
 
 Command is cli.Cli
 
@@ -29,6 +31,12 @@ fn build_file(raster: Path, pyramid: Path) {
   )
 }
 
+fn estimate_file(raster: Path) {
+  times = raster_file.with_open(raster, source => estimate.level_times(source))
+  total = report.milliseconds(report.total(times))
+  Console.print("{report.table_of(times)}about {total} on one core, without reading and writing")
+}
+
 fn report_error(exit_code: u8, message: Str) -> u8 {
   io.report(exit_code, "pyramid: {system.unquoted_line(message)}")
 }
@@ -37,6 +45,7 @@ fn main() -> u8 {
   command = cli.read<Command>("pyramid") catch e { return cli.report(e) }
   match command {
     :build(raster, pyramid) => build_file(raster.path(), pyramid.path())
+    :estimate(raster) => estimate_file(raster.path())
   } catch e {
     return match e {
       OutputIsInput(_) => report_error(2, "the pyramid would overwrite its own raster")

@@ -48,11 +48,23 @@ test "a build reports each level's time" with scenarios {
   })
 }
 
+test "an estimate has the same levels as a build" with scenarios {
+  with_tool(() => {
+    expect run_command("estimate land") == CommandResult {
+      stdout: "{land_table}\nabout 0.000 ms on one core, without reading and writing\n",
+    }
+
+    expect run_command("estimate out")
+      == refusal(1, "bad raster: it doesn't begin with a raster's 12-byte NDR1 header")
+  })
+}
+
 test "a single cell has no coarser levels" with scenarios {
   with_tool(() => {
     write_file("in", sample_grid(1, 1).raster_file())
     expect run_command("build in out").exit_code == 0
     expect read_file_bytes("out") == concat(["NDP1", [1, 0, 0, 0, 1, 0, 0, 0]])
+    expect run_command("estimate in").stdout.lines().size == 2
   })
 }
 

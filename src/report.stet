@@ -5,6 +5,12 @@ pub data LevelTime { shape: Shape, time: Duration }
 
 pub fn milliseconds(time: Duration) -> Text { "{(time.float_seconds() * 1000.0).to_fixed(3)} ms" }
 
+pub fn total(levels: [LevelTime]) -> Duration {
+  var sum = 0s
+  for level in levels { sum += level.time }
+  sum
+}
+
 // Takes the levels in order, finest first.
 pub fn table_of(levels: [LevelTime]) -> Text {
   var text = line("level", "width", "height", "core time")
