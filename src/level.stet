@@ -31,6 +31,13 @@ pub spec fn Level.pooled(self, x: Int, y: Int) -> Cell {
   )
 }
 
+pub spec fn Level.is_nan_block(self, x: Int, y: Int) -> Bool {
+  @cell(2 * x, 2 * y).is_nan()
+    and @cell(2 * x + 1, 2 * y).is_nan()
+    and @cell(2 * x, 2 * y + 1).is_nan()
+    and @cell(2 * x + 1, 2 * y + 1).is_nan()
+}
+
 // Returns the next coarser level.
 pub fn Level.halved(self) -> Level {
   claim @shape.halves_to(result.shape)

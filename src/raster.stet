@@ -24,6 +24,13 @@ pub spec fn Raster.pooled(self, x: Int, y: Int) -> Cell {
   )
 }
 
+pub spec fn Raster.is_nan_block(self, x: Int, y: Int) -> Bool {
+  @cell(2 * x, 2 * y).is_nan()
+    and @cell(2 * x + 1, 2 * y).is_nan()
+    and @cell(2 * x, 2 * y + 1).is_nan()
+    and @cell(2 * x + 1, 2 * y + 1).is_nan()
+}
+
 // Returns an empty row below the raster's last.
 fn Raster.row(self, y: Size) -> [u8] {
   if y >= @shape.height { return [] }
