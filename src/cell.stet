@@ -31,6 +31,12 @@ pub spec fn is_sound_block(a: Cell, b: Cell, c: Cell, d: Cell) -> Bool {
     and a.coverage + b.coverage + c.coverage + d.coverage <= 1 << 56
 }
 
+// A comparison with a NaN is false, so only the present children count.
+spec fn Cell.is_between(self, children: [Cell]) -> Bool {
+  (any child in children { child.mean.to_f32() <= @mean.to_f32() })
+    and (any child in children { child.mean.to_f32() >= @mean.to_f32() })
+}
+
 // Returns the parent of a block, whose upper row is a and b, and whose lower row is c and d.
 pub inline fn pool(a: Cell, b: Cell, c: Cell, d: Cell) -> Cell {
   claim never panics
@@ -38,6 +44,11 @@ pub inline fn pool(a: Cell, b: Cell, c: Cell, d: Cell) -> Cell {
     result.is_sound()
       and result.coverage == a.coverage + b.coverage + c.coverage + d.coverage
       and result.is_nan() == (a.is_nan() and b.is_nan() and c.is_nan() and d.is_nan())
+  }
+
+  // The prover doesn't know that rounding to a half float keeps order.
+  tested claim if is_sound_block(a, b, c, d) and not result.is_nan() {
+    result.is_between([a, b, c, d])
   }
 
   // This never wraps in a sound block. An overflow guard would keep loops from being vectorized,
