@@ -9,10 +9,16 @@ import ./report { LevelTime }
 import ./shape { Shape }
 
 const options = timing.Options { time_per_case: 100ms, rounds: 20 }
+const max_sample_width = 1 << 17
 
 pub fn level_times(source: RasterFile) -> List<LevelTime> {
-  strip = source.read_rows(0, build.rows_per_strip(source.shape))
-  scaled(source.shape.coarser(), nanos_per_parent(strip))
+  sample = source.read_cells(0, sample_shape(source.shape))
+  scaled(source.shape.coarser(), nanos_per_parent(sample))
+}
+
+// A sample is timed many times over, so a very wide strip would take longer than the build.
+fn sample_shape(raster: Shape) -> Shape {
+  Shape { width: min(raster.width, max_sample_width), height: build.rows_per_strip(raster) }
 }
 
 // Measures each of the levels that a build takes a strip through.

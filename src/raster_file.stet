@@ -19,8 +19,12 @@ pub fn with_open<T: Owned, E>(path: Path, use: fn(RasterFile) -> T fails E) -> T
 pub fn RasterFile.read_rows(self, top: Size, height: Side) -> Raster {
   require top + height <= @shape.height
 
-  row_size = 2 * @shape.width
-  bytes = @file.read_exact(header_size + top * row_size, height * row_size)
+  @read_cells(top * @shape.width, Shape { width: @shape.width, height })
+}
+
+// Reads consecutive cells, starting at number `first`, and arranges them in the given shape.
+pub fn RasterFile.read_cells(self, first: Size, shape: Shape) -> Raster {
+  bytes = @file.read_exact(header_size + 2 * first, 2 * shape.width * shape.height)
     else fail @file.error(:changed)
-  Raster { shape: Shape { width: @shape.width, height }, bytes }
+  Raster { shape, bytes }
 }
