@@ -86,10 +86,12 @@ proof fn originals_add_up(raster: Raster, x: Int, y: Int) {
   claim raster.pooled(x, y).is_nan() == raster.is_nan_block(x, y)
 
   quarters_add_up(raster, x, y, 1)
-  original_is_counted(raster, 2 * x, 2 * y)
-  original_is_counted(raster, 2 * x + 1, 2 * y)
-  original_is_counted(raster, 2 * x, 2 * y + 1)
-  original_is_counted(raster, 2 * x + 1, 2 * y + 1)
+
+  // Each quarter is one original cell.
+  original_is_counted(raster, 2 * x, 2 * y)          // upper left
+  original_is_counted(raster, 2 * x + 1, 2 * y)      // upper right
+  original_is_counted(raster, 2 * x, 2 * y + 1)      // lower left
+  original_is_counted(raster, 2 * x + 1, 2 * y + 1)  // lower right
 }
 
 proof fn original_is_counted(raster: Raster, x: Int, y: Int) {
@@ -112,8 +114,6 @@ proof fn children_add_up(raster: Raster, level: Level, span: Int, x: Int, y: Int
 proof fn child_is_counted(raster: Raster, level: Level, span: Int, x: Int, y: Int) {
   require span >= 1, x >= 0, y >= 0, counts_real_cells(level, raster, span)
   claim is_counted(level.cell(x, y), real_beneath(raster, x, y, span))
-
-  area_is_bounded(raster, x * span, x * span + span, y * span, y * span + span)
 }
 
 proof fn quarters_add_up(raster: Raster, x: Int, y: Int, span: Int) {
@@ -173,12 +173,5 @@ proof fn area_splits_down(
 
   if top < bottom {
     area_splits_down(raster, left, middle, right, top, bottom - 1)
-    row_splits(raster, left, middle, right, bottom - 1)
   }
-}
-
-proof fn row_splits(raster: Raster, left: Int, middle: Int, right: Int, y: Int) {
-  require left <= middle <= right
-  claim real_in_row(raster, left, right, y)
-    == real_in_row(raster, left, middle, y) + real_in_row(raster, middle, right, y)
 }
