@@ -1,5 +1,6 @@
 import io
 import system { FakeDisk }
+import ./draft
 import ./model { Grid, Sample }
 import ./raster_file
 
@@ -7,8 +8,8 @@ with Fs, Disk, FileInfo, FileControl = FakeDisk.new()
 
 fn built(grid: Grid, strip_cells: Size) -> List<u8> {
   io.save("raster", grid.raster_file())
-  file_changes.save_by_writer("pyramid", (edit out) => {
-    _ = raster_file.with_open("raster", source => write_pyramid(source, edit out, strip_cells))
+  draft.save("pyramid", out => {
+    _ = raster_file.with_open("raster", source => write_pyramid(source, out, strip_cells))
   })
 
   io.read("pyramid")

@@ -66,6 +66,28 @@ fn count_size(number: Int) -> Size {
   if number <= last_narrow_level { 1 } else { 8 }
 }
 
+// Where a level's rows are in a pyramid's file. Its header comes just before them.
+pub data Place { number: Int, shape: Shape, start: Size }
+
+pub fn Place.row_size(self) -> Size { @shape.width * (2 + count_size(@number)) }
+pub fn Place.row_start(self, y: Size) -> Size { @start + y * @row_size() }
+
+// Returns the place of each level above a raster of this shape, finest first.
+pub fn places(original: Shape) -> List<Place> {
+  var found = List<Place>()
+  for index, shape in original.coarser() {
+    found.push(Place { number: index + 1, shape, start: end_of(found) + header_size })
+  }
+
+  found
+}
+
+// Returns the size of a file that has these levels.
+pub fn end_of(levels: [Place]) -> Size {
+  last = levels.last() else return header_size
+  last.row_start(last.shape.height)
+}
+
 // Returns each row's means followed by its coverage counts.
 pub simd fn level_rows(number: Int, level: Level) -> List<u8> {
   (width, size) = (level.shape.width, count_size(number))

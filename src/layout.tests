@@ -31,3 +31,11 @@ test "a row has its means and then its counts, which widen after level 3" {
   expect level_header(4, wide.shape) == [2, 0, 0, 0, 1, 0, 0, 0, 8, 0, 0, 0]
   expect level_rows(17, wide) == [0, 0x3c, 0, 0x7e, 2, 0, 0, 0, 1, 0, 0, 0, 0, 0, 0, 0, 0, 0, 0, 0]
 }
+
+test "each level follows the last, after a header" {
+  levels = places(Shape { width: 19, height: 3 })
+  expect levels.map(level => level.start) == [24, 96, 123, 144, 176]
+  expect levels[0].row_start(1) == 54
+  expect end_of(levels) == 186
+  expect end_of(places(Shape { width: 1, height: 1 })) == 12
+}

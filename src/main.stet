@@ -1,8 +1,8 @@
 import cli
-import file_changes
 import io
 import system
 import ./build
+import ./draft
 import ./estimate
 import ./layout
 import ./raster_file
@@ -20,9 +20,8 @@ type OutputIsInput {}
 fn build_file(raster: Path, pyramid: Path) {
   if io.is_same_file(raster, pyramid) { fail OutputIsInput {} }
   start = Clock.monotonic()
-  var times = List<report.LevelTime>()
-  file_changes.save_by_writer(pyramid, (edit out) => {
-    times = raster_file.with_open(raster, source => build.write_pyramid(source, edit out))
+  times = draft.save(pyramid, out => {
+    raster_file.with_open(raster, source => build.write_pyramid(source, out))
   })
 
   elapsed = Clock.monotonic() - start

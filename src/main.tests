@@ -30,7 +30,7 @@ test "the pyramid's file matches the model's" (sample: Sample) with scenarios {
   })
 }
 
-// On the simulated machine, computing takes no time, and saving a file takes 10 ms.
+// On the simulated machine, computing takes no time, and saving a file takes 12 ms.
 const land_table = """
   level      width     height      core time
       1         10         18       0.000 ms
@@ -44,7 +44,7 @@ const land_table = """
 test "a build reports each level's time" with scenarios {
   with_tool(() => {
     expect run_command("build land out")
-      == CommandResult { stdout: "{land_table}\nbuilt in 10.000 ms, with reading and writing\n" }
+      == CommandResult { stdout: "{land_table}\nbuilt in 12.000 ms, with reading and writing\n" }
   })
 }
 
@@ -78,6 +78,15 @@ test "a bad input is refused, and the earlier output stays" with scenarios {
       == refusal(1, "bad raster: it doesn't begin with a raster's 12-byte NDR1 header")
     expect run_command("build missing out") == refusal(1, "missing: no such file or folder")
     expect run_command("build sea").exit_code == 2
+    expect read_file("out") == "earlier"
+  })
+}
+
+test "a path that ends like a folder's isn't taken for a file's" with scenarios {
+  with_tool(() => {
+    path = each("out/", "out/.", "new/", ".")
+    expect run_command("build sea {path}")
+      == refusal(1, "{path}: the path or the operation is invalid")
     expect read_file("out") == "earlier"
   })
 }

@@ -31,5 +31,20 @@ mkfifo pipe
 expect_exit 1 "$PROGRAM" build pipe pyramid
 cmp expected pyramid
 
+# An output that's a link is followed, and the file that's replaced keeps its mode.
+mkdir folder
+echo earlier > folder/target
+chmod 640 folder/target
+ln -s folder/target alias
+expect_exit 0 "$PROGRAM" build raster alias
+test -L alias
+cmp expected folder/target
+ls -l folder/target | grep -q '^-rw-r-----'
+test "$(ls -A folder)" = target
+
+mkdir folder/inner
+expect_exit 1 "$PROGRAM" build raster folder/inner
+grep -q "^pyramid: folder/inner: it's a folder$" err
+
 expect_exit 0 "$PROGRAM" --help
 grep -q usage out

@@ -1,0 +1,53 @@
+// An output file that several cores write at once, each at its own offsets. It has a hidden name
+// until it's whole and synced, and then replaces the earlier output in one step.
+import file_changes { SaveOptions }
+import file_details
+import io
+import system { FileId, FsError }
+
+pub type Draft { file: FileId, path: Path }
+
+// Saves what `fill` writes, as `io.save` would. If anything fails, the earlier output stays.
+pub fn save<T: Owned, E>(path: Path, fill: fn(Draft) -> T fails E | io.Error) -> T {
+  if file_name(path) is none { fail io.error(path, :invalid) }
+
+  // Whoever runs the tool names this path in full, so a link there is theirs to follow.
+  target = file_details.resolve_link(path)
+  name = file_name(target) else fail io.error(path, :invalid)
+  folder = match Disk.open_to_change(:path(target)) {
+    :ok(handle) => file_details.folder_of(io.File.of(handle, "."))
+    :failed(reason) => fail io.error(path, reason)
+  }
+
+  var is_filling = false
+  file_changes.with_uncommitted_file_in(folder, name, SaveOptions { mode: 0o666 }, pending => {
+    is_filling = true
+    result = fill(Draft { file: pending.file, path })
+    is_filling = false
+    pending.commit()
+    result
+  }) catch io.Error(problem) {
+    // The library only knows the output's last name, so say it as the user did.
+    fail if is_filling { problem } else { io.error(path, problem.reason) }
+  }
+}
+
+// Returns none for a path that can only be a folder's, such as "out/".
+fn file_name(path: Path) -> Text? {
+  if path.display().ends_with("/") or path.display().ends_with("/.") { return none }
+  system.decode_file_name((try path.name()).bytes)
+}
+
+// Sets space aside for the whole file, so that it's in one piece however it's written.
+pub fn Draft.reserve(self, size: Size) {
+  require size > 0
+
+  match Disk.reserve(@file, 0, size) {
+    :done | :failed(:unsupported | :invalid) => {}
+    :failed(reason) => fail io.error(@path, reason)
+  }
+}
+
+pub fn Draft.write_at(self, at: Size, bytes: [u8]) {
+  if Disk.write_at(@file, at, bytes) is :failed(reason) { fail io.error(@path, reason) }
+}
