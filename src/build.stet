@@ -3,7 +3,7 @@
 // The raster is never in memory whole. It's cut into strips of rows, and each core takes a strip
 // through the first few levels while it's in the cache, and writes each to its place in the file.
 // The last of those levels is small, so it's put back together and halved the rest of the way.
-import cores
+import ./crew { Outcome }
 import ./draft { Draft }
 import ./layout { Place }
 import ./level { Level }
@@ -18,9 +18,6 @@ pub const strip_levels = 4
 const strip_alignment = 1 << strip_levels
 
 const usual_strip_cells = 1 << 18
-
-// How long each of a strip's levels took, and the last of them.
-type Pooled { times: List<Duration>, coarsest: Level }
 
 // Returns the time that each level took to pool and encode, added up over the cores. A strip has
 // about `strip_cells` cells, which doesn't affect what's written.
@@ -40,8 +37,8 @@ pub fn write_pyramid(
   depth = min(strip_levels, places.size)
   height = source.shape.height
   strip_height = rows_per_strip(source.shape, strip_cells)
-  tops = List.filled_by(height.ceil_div(strip_height), index => index * strip_height)
-  strips = cores.map(tops, top => {
+  strips = crew.run(height.ceil_div(strip_height), out, index => {
+    top = index * strip_height
     write_strip(source.read_rows(top, min(strip_height, height - top)), top, places[..depth], out)
   })
 
@@ -67,7 +64,7 @@ pub fn rows_per_strip(shape: Shape, strip_cells: Size = usual_strip_cells) -> Si
 }
 
 // Writes the part of each of these levels that lies above a strip, which begins at row `top`.
-fn write_strip(strip: Raster, top: Size, places: [Place], out: Draft) -> Pooled {
+fn write_strip(strip: Raster, top: Size, places: [Place], out: Draft) -> Outcome {
   var times = List<Duration>()
   var start = Clock.monotonic(), level = strip.halved()
   for place in places {
@@ -78,10 +75,10 @@ fn write_strip(strip: Raster, top: Size, places: [Place], out: Draft) -> Pooled 
     start = Clock.monotonic()
   }
 
-  Pooled { times, coarsest: level }
+  Outcome { times, coarsest: level }
 }
 
-fn joined(shape: Shape, strips: [Pooled]) -> Level {
+fn joined(shape: Shape, strips: [Outcome]) -> Level {
   Level {
     shape,
     means: strips.flat_map(strip => strip.coarsest.means),

@@ -51,3 +51,8 @@ pub fn Draft.reserve(self, size: Size) {
 pub fn Draft.write_at(self, at: Size, bytes: [u8]) {
   if Disk.write_at(@file, at, bytes) is :failed(reason) { fail io.error(@path, reason) }
 }
+
+// Waits until the disk has what's been written so far. Other cores can go on writing meanwhile.
+pub fn Draft.sync(self) {
+  if Disk.sync(@file, whole: false) is :failed(reason) { fail io.error(@path, reason) }
+}

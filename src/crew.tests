@@ -1,0 +1,41 @@
+import half { F16 }
+import system { FakeDisk }
+import ./shape { Shape }
+
+with Fs, Disk, FileInfo, FileControl = FakeDisk.new()
+
+// Each job writes its number at that offset, and later jobs are quicker. Returns the outcomes'
+// times.
+fn save_numbers(count: u8, failing: Int? = none) -> List<Duration> {
+  draft
+    .save("out", out => run(count, out, job => {
+      time = 15ms * (count - job)
+      _ = tasks.sleep(time)
+      if failing == job { fail io.error("input", :changed) }
+      out.write_at(job, [u8(job)])
+      shape = Shape { width: 1, height: 1 }
+      Outcome { times: [time], coarsest: Level { shape, means: [F16.from_bits(0)], coverage: [1] } }
+    }))
+    .flat_map(outcome => outcome.times)
+}
+
+test "outcomes come in the jobs' order, however the cores interleave" {
+  simulate(only: [], () => { expect save_numbers(5) == [75ms, 60ms, 45ms, 30ms, 15ms] })
+
+  expect io.read("out") == [0, 1, 2, 3, 4]
+}
+
+test "a sync that fails along the way fails the save, though the last one would work" {
+  io.save("out", "earlier")
+  Disk.failing_syncs = 1
+  expect save_numbers(5) fails io.Error { path: "out", reason: :other, .. }
+  expect Disk.sync(whole: false) returned :failed(_)
+  expect io.read("out") == "earlier".bytes
+}
+
+test "a job that fails stops the rest, and the syncing" {
+  io.save("out", "earlier")
+  expect save_numbers(5, failing: each(0..5)) fails io.Error { path: "input", .. }
+  expect io.read("out") == "earlier".bytes
+  expect Fs.files.keys() == ["out"]
+}
