@@ -7,7 +7,6 @@ import ./crew { Outcome }
 import ./draft { Draft }
 import ./layout { Place }
 import ./level { Level }
-import ./raster { Raster }
 import ./raster_file { RasterFile }
 import ./report { LevelTime }
 import ./shape { Shape, Side }
@@ -39,7 +38,9 @@ pub fn write_pyramid(
   strip_height = rows_per_strip(source.shape, strip_cells)
   strips = crew.run(height.ceil_div(strip_height), out, index => {
     top = index * strip_height
-    write_strip(source.read_rows(top, min(strip_height, height - top)), top, places[..depth], out)
+    shape = Shape { width: source.shape.width, height: min(strip_height, height - top) }
+    bytes = source.read_cells(top * shape.width, shape.width * shape.height)
+    write_levels(shape, bytes, top, places[..depth], out)
   })
 
   var times = List.filled(depth, 0s)
@@ -47,15 +48,8 @@ pub fn write_pyramid(
     for index, time in strip.times { times[index] += time }
   }
 
-  var level = joined(places[depth - 1].shape, strips)
-  for place in places[depth..] {
-    start = Clock.monotonic()
-    level = level.halved()
-    encoded = layout.level_rows(place.number, level)
-    times.push(Clock.monotonic() - start)
-    out.write_at(place.start, encoded)
-  }
-
+  joined = strips.flat_map(strip => strip.coarsest)
+  times.append(write_levels(places[depth - 1].shape, joined, 0, places[depth..], out).times)
   List.filled_by(places.size, index => LevelTime { shape: places[index].shape, time: times[index] })
 }
 
@@ -63,25 +57,24 @@ pub fn rows_per_strip(shape: Shape, strip_cells: Size = usual_strip_cells) -> Si
   min(max(strip_cells / shape.width, 1).round_up(strip_alignment), shape.height)
 }
 
-// Writes the part of each of these levels that lies above a strip, which begins at row `top`.
-fn write_strip(strip: Raster, top: Size, places: [Place], out: Draft) -> Outcome {
+// Halves some rows of a level once for each place, and writes the results there. The first of the
+// rows lies above row `top` of the raster.
+fn write_levels(
+  take shape: Shape,
+  take bytes: List<u8>,
+  top: Size,
+  places: [Place],
+  out: Draft,
+) -> Outcome {
   var times = List<Duration>()
-  var start = Clock.monotonic(), level = strip.halved()
   for place in places {
-    if place.number > 1 { level = level.halved() }
-    encoded = layout.level_rows(place.number, level)
-    times.push(Clock.monotonic() - start)
-    out.write_at(place.row_start(top >> place.number), encoded)
     start = Clock.monotonic()
+    children = Level { shape, kind: layout.counts_of(place.number - 1), bytes }
+    parents = children.halved(layout.counts_of(place.number))
+    times.push(Clock.monotonic() - start)
+    out.write_at(place.row_start(top >> place.number), parents)
+    (shape, bytes) = (shape.halved(), parents)
   }
 
-  Outcome { times, coarsest: level }
-}
-
-fn joined(shape: Shape, strips: [Outcome]) -> Level {
-  Level {
-    shape,
-    means: strips.flat_map(strip => strip.coarsest.means),
-    coverage: strips.flat_map(strip => strip.coarsest.coverage),
-  }
+  Outcome { times, coarsest: bytes }
 }

@@ -1,6 +1,4 @@
-import half { F16 }
 import system { FakeDisk }
-import ./shape { Shape }
 
 with Fs, Disk, FileInfo, FileControl = FakeDisk.new()
 
@@ -13,8 +11,7 @@ fn save_numbers(count: u8, failing: Int? = none) -> List<Duration> {
       _ = tasks.sleep(time)
       if failing == job { fail io.error("input", :changed) }
       out.write_at(job, [u8(job)])
-      shape = Shape { width: 1, height: 1 }
-      Outcome { times: [time], coarsest: Level { shape, means: [F16.from_bits(0)], coverage: [1] } }
+      Outcome { times: [time], coarsest: [] }
     }))
     .flat_map(outcome => outcome.times)
 }

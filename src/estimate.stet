@@ -3,7 +3,6 @@ import extra/timing
 import ./build
 import ./layout
 import ./level { Level }
-import ./raster { Raster }
 import ./raster_file { RasterFile }
 import ./report { LevelTime }
 import ./shape { Shape }
@@ -12,8 +11,9 @@ const options = timing.Options { time_per_case: 100ms, rounds: 20 }
 const max_sample_width = 1 << 17
 
 pub fn level_times(source: RasterFile) -> List<LevelTime> {
-  sample = source.read_cells(0, sample_shape(source.shape))
-  scaled(source.shape.coarser(), nanos_per_parent(sample))
+  shape = sample_shape(source.shape)
+  sample = source.read_cells(0, shape.width * shape.height)
+  scaled(source.shape.coarser(), nanos_per_parent(shape, sample))
 }
 
 // A sample is timed many times over, so a very wide strip would take longer than the build.
@@ -22,25 +22,25 @@ fn sample_shape(raster: Shape) -> Shape {
 }
 
 // Measures each of the levels that a build takes a strip through.
-fn nanos_per_parent(strip: Raster) -> List<F64> {
-  var level = strip.halved()
-  var costs: List<F64> = [measure(1, strip, level.means.size, Raster.halved)]
-  for number in 2..=build.strip_levels {
-    next = level.halved()
-    costs.push(measure(number, level, next.means.size, Level.halved))
-    level = next
+fn nanos_per_parent(take shape: Shape, take bytes: List<u8>) -> List<F64> {
+  var costs = List<F64>()
+  for number in 1..=build.strip_levels {
+    children = Level { shape, kind: layout.counts_of(number - 1), bytes }
+    kind = layout.counts_of(number)
+    var parents = children.halved(kind)
+    inputs = timing.inputs([kind])
+    measured = timing.run(options, (edit bench) => {
+      bench.time("level {number}", inputs, input => {
+        children.halve(input, edit parents)
+        parents[0]
+      })
+    })
+
+    (shape, bytes) = (shape.halved(), parents)
+    costs.push(measured.cases[0].median() / F64(shape.width * shape.height))
   }
 
   costs
-}
-
-fn measure<T: Copy>(number: Int, children: T, parents: Size, halve: fn(T) -> Level) -> F64 {
-  inputs = timing.inputs([children])
-  measured = timing.run(options, (edit bench) => {
-    bench.time("level {number}", inputs, input => layout.level_rows(number, halve(input)))
-  })
-
-  measured.cases[0].median() / F64(parents)
 }
 
 // A level above those that were measured is taken to cost as much for each cell as the last one.

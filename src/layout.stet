@@ -1,5 +1,6 @@
 // The two file layouts, which README.md describes. Every number is little-endian.
-import ./level { Level }
+import ./level
+import ./rows { Counts }
 import ./shape { Shape, Side }
 
 pub const header_size = 12
@@ -59,17 +60,19 @@ pub fn pyramid_header(original: Shape) -> List<u8> {
 
 // The first level above the original raster is number 1.
 pub fn level_header(number: Int, shape: Shape) -> List<u8> {
-  [shape.width, shape.height, count_size(number)].flat_map(field => copy u32(field).le_bytes()[..])
+  [shape.width, shape.height, counts_of(number).size].flat_map(
+    field => copy u32(field).le_bytes()[..]
+  )
 }
 
-fn count_size(number: Int) -> Size {
-  if number <= last_narrow_level { 1 } else { 8 }
+pub fn counts_of(number: Int) -> Counts {
+  if number == 0 { :implied } else if number <= last_narrow_level { :narrow } else { :wide }
 }
 
 // Where a level's rows are in a pyramid's file. Its header comes just before them.
 pub data Place { number: Int, shape: Shape, start: Size }
 
-pub fn Place.row_size(self) -> Size { @shape.width * (2 + count_size(@number)) }
+pub fn Place.row_size(self) -> Size { level.row_size(@shape.width, counts_of(@number)) }
 pub fn Place.row_start(self, y: Size) -> Size { @start + y * @row_size() }
 
 // Returns the place of each level above a raster of this shape, finest first.
@@ -86,23 +89,4 @@ pub fn places(original: Shape) -> List<Place> {
 pub fn end_of(levels: [Place]) -> Size {
   last = levels.last() else return header_size
   last.row_start(last.shape.height)
-}
-
-// Returns each row's means followed by its coverage counts.
-pub simd fn level_rows(number: Int, level: Level) -> List<u8> {
-  (width, size) = (level.shape.width, count_size(number))
-  var bytes = List.filled(level.means.size * (2 + size), u8(0))
-  for y in 0..level.shape.height {
-    row = level.row(y)
-    edit out = bytes.chunk(y, width * (2 + size))
-    for x, mean in row.means { out.store_le16(2 * x, mean.bits()) }
-    edit counts = out[2 * width..]
-    if size == 1 {
-      for x, count in row.coverage { counts[x] = u8(count) }
-    } else {
-      for x, count in row.coverage { counts.store_le64(8 * x, u64(count)) }
-    }
-  }
-
-  bytes
 }

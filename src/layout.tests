@@ -1,4 +1,4 @@
-import half { F16 }
+import ./level { Level }
 
 fn header(width: u32, height: u32) -> List<u8> {
   concat(["NDR1", width.le_bytes(), height.le_bytes()])
@@ -22,14 +22,21 @@ test "a damaged header is refused" {
 }
 
 test "a row has its means and then its counts, which widen after level 3" {
-  means = [0x3c00, 0x7e00].map(bits => F16.from_bits(u16(bits)))
-  narrow = Level { shape: Shape { width: 1, height: 2 }, means, coverage: [64, 0] }
-  expect level_header(3, narrow.shape) == [1, 0, 0, 0, 2, 0, 0, 0, 1, 0, 0, 0]
-  expect level_rows(3, narrow) == [0, 0x3c, 64, 0, 0x7e, 0]
+  column = Level {
+    shape: Shape { width: 1, height: 4 },
+    kind: counts_of(2),
+    bytes: [0, 0x3c, 32, 0, 0x3c, 32, 0, 0x7e, 0, 0, 0x7e, 0],
+  }
 
-  wide = Level { shape: Shape { width: 2, height: 1 }, means, coverage: [(1 << 32) + 2, 0] }
-  expect level_header(4, wide.shape) == [2, 0, 0, 0, 1, 0, 0, 0, 8, 0, 0, 0]
-  expect level_rows(17, wide) == [0, 0x3c, 0, 0x7e, 2, 0, 0, 0, 1, 0, 0, 0, 0, 0, 0, 0, 0, 0, 0, 0]
+  expect level_header(3, column.shape.halved()) == [1, 0, 0, 0, 2, 0, 0, 0, 1, 0, 0, 0]
+  expect column.halved(counts_of(3)) == [0, 0x3c, 64, 0, 0x7e, 0]
+
+  counts = [1 << 32, 2, 0].flat_map(count => copy u64(count).le_bytes()[..])
+  bytes = concat([[0, 0x3c, 0, 0x3c, 0, 0x7e], counts])
+  row = Level { shape: Shape { width: 3, height: 1 }, kind: counts_of(16), bytes }
+  expect level_header(4, row.shape.halved()) == [2, 0, 0, 0, 1, 0, 0, 0, 8, 0, 0, 0]
+  expect row.halved(counts_of(17))
+    == [0, 0x3c, 0, 0x7e, 2, 0, 0, 0, 1, 0, 0, 0, 0, 0, 0, 0, 0, 0, 0, 0]
 }
 
 test "each level follows the last, after a header" {

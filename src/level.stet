@@ -1,24 +1,25 @@
-// A level of a pyramid in memory, and how it's halved.
-import half { F16 }
+// A raster or a level of its pyramid in memory, or a run of its rows, and how it's halved.
 import ./cell { Cell, hole, pool }
-import ./rows { Row }
-import ./shape { Shape }
+import ./rows { Counts, Row }
+import ./shape { Shape, Side }
 
-// Both lists go row by row, from the top left.
-pub data Level { shape: Shape, means: List<F16>, coverage: List<Int> }
-  where means.size == shape.width * shape.height and coverage.size == means.size
+// The bytes are as they are in the file: each row's means followed by its counts, from the top
+// down.
+pub data Level { shape: Shape, kind: Counts, bytes: [u8] } where bytes.size == size_of(shape, kind)
+
+pub fn row_size(width: Side, kind: Counts) -> Size { width * (2 + kind.size) }
+pub fn size_of(shape: Shape, kind: Counts) -> Size { shape.height * row_size(shape.width, kind) }
+
+// Returns an empty row below the level's last.
+fn Level.row(self, y: Size) -> Row {
+  if y >= @shape.height { return Row { kind: @kind, means: [], counts: [] } }
+  bytes = @bytes.chunk(y, row_size(@shape.width, @kind))
+  Row { kind: @kind, means: bytes[..2 * @shape.width], counts: bytes[2 * @shape.width..] }
+}
 
 // Returns a hole beyond the level's edges.
 pub spec fn Level.cell(self, x: Int, y: Int) -> Cell {
-  if not (0 <= x < @shape.width and 0 <= y < @shape.height) { return hole }
-  Cell { mean: @means[y * @shape.width + x], coverage: @coverage[y * @shape.width + x] }
-}
-
-// Returns an empty row below the level's last.
-pub fn Level.row(self, y: Size) -> Row {
-  if y >= @shape.height { return Row { means: [], coverage: [] } }
-  (start, end) = (y * @shape.width, y * @shape.width + @shape.width)
-  Row { means: @means[start..end], coverage: @coverage[start..end] }
+  if y < 0 { hole } else { @row(y).cell(x) }
 }
 
 // The parent of the block whose top left cell is at (2x, 2y).
@@ -38,20 +39,31 @@ pub spec fn Level.is_nan_block(self, x: Int, y: Int) -> Bool {
     and @cell(2 * x + 1, 2 * y + 1).is_nan()
 }
 
-// Returns the next coarser level.
-pub fn Level.halved(self) -> Level {
-  claim @shape.halves_to(result.shape)
-  claim every y in 0..result.shape.height {
-    every x in 0..result.shape.width { result.cell(x, y) == @pooled(x, y) }
+// Whether `next` is the next coarser level.
+pub spec fn Level.halves_to(self, next: Level) -> Bool {
+  @shape.halves_to(next.shape) and every y in 0..next.shape.height {
+    every x in 0..next.shape.width { next.cell(x, y) == @pooled(x, y) }
   }
+}
+
+// Fills `out` with the next coarser level, whose counts are of this kind.
+pub fn Level.halve(self, kind: Counts, edit out: [u8]) {
+  require kind != :implied, out.size == size_of(@shape.halved(), kind)
+  tested claim @halves_to(Level { shape: @shape.halved(), kind, bytes: out })
 
   shape = @shape.halved()
-  var means = List.filled(shape.width * shape.height, F16.from_bits(0))
-  var coverage = List.filled(means.size, 0)
   for y in 0..shape.height {
-    (start, end) = (y * shape.width, y * shape.width + shape.width)
-    rows.pool_rows(@row(2 * y), @row(2 * y + 1), edit means[start..end], edit coverage[start..end])
+    edit row = out.chunk(y, row_size(shape.width, kind))
+    split = 2 * shape.width
+    rows.pool_rows(@row(2 * y), @row(2 * y + 1), kind, edit row[..split], edit row[split..])
   }
+}
 
-  Level { shape, means, coverage }
+// Returns the bytes of the next coarser level.
+pub fn Level.halved(self, kind: Counts) -> List<u8> {
+  require kind != :implied
+
+  var bytes = List.filled(size_of(@shape.halved(), kind), u8(0))
+  @halve(kind, edit bytes)
+  bytes
 }

@@ -1,8 +1,7 @@
 // A raster on disk, which is read a run of rows at a time.
 import io
 import ./layout { header_size }
-import ./raster { Raster }
-import ./shape { Shape, Side }
+import ./shape { Shape }
 
 pub type RasterFile { file: io.File, pub readonly shape: Shape }
 
@@ -16,15 +15,7 @@ pub fn with_open<T: Owned, E>(path: Path, use: fn(RasterFile) -> T fails E) -> T
   source.file.fail_if_changed(() => use(source))
 }
 
-pub fn RasterFile.read_rows(self, top: Size, height: Side) -> Raster {
-  require top + height <= @shape.height
-
-  @read_cells(top * @shape.width, Shape { width: @shape.width, height })
-}
-
-// Reads consecutive cells, starting at number `first`, and arranges them in the given shape.
-pub fn RasterFile.read_cells(self, first: Size, shape: Shape) -> Raster {
-  bytes = @file.read_exact(header_size + 2 * first, 2 * shape.width * shape.height)
-    else fail @file.error(:changed)
-  Raster { shape, bytes }
+// Returns the bytes of `count` consecutive cells, starting at number `first`.
+pub fn RasterFile.read_cells(self, first: Size, count: Size) -> List<u8> {
+  @file.read_exact(header_size + 2 * first, 2 * count) else fail @file.error(:changed)
 }

@@ -1,101 +1,131 @@
-// Pools two rows of children into one row of parents.
+// Pools two rows of children into one row of parents. Rows stay as they are in the files.
 import half { F16 }
 import ./cell { Cell, hole, pool }
 
-pub data Row { means: [F16], coverage: [Int] } where means.size == coverage.size
+// How a row stores its coverage counts, and the bytes that each takes. An original raster has none,
+// since each of its real cells covers only itself.
+pub table Counts | size: Size {
+  implied        | 0
+  narrow         | 1
+  wide           | 8
+}
+
+// The means are little-endian half floats, and a wide count has the bits of an Int.
+pub data Row { kind: Counts, means: [u8], counts: [u8] } where is_row(kind, means.size, counts.size)
+
+pub inline fn is_row(kind: Counts, means_size: Size, counts_size: Size) -> Bool {
+  means_size % 2 == 0
+    and counts_size == match kind {
+      :implied => 0
+      :narrow => means_size / 2
+      :wide => 4 * means_size
+    }
+}
+
+pub inline fn Row.width(self) -> Size { @means.size / 2 }
 
 // Returns a hole beyond the end of the row.
 pub fn Row.cell(self, x: Int) -> Cell {
-  if 0 <= x < @means.size { Cell { mean: @means[x], coverage: @coverage[x] } } else { hole }
+  if 0 <= x < @width() { @at(x, @kind) } else { hole }
+}
+
+// A loop passes the row's kind as a literal, so that it isn't tested for each cell.
+inline fn Row.at(self, x: Int, kind: Counts) -> Cell {
+  require kind == @kind, 0 <= x < @width()
+
+  mean = F16.from_bits(@means.load_le16(2 * x))
+  match kind {
+    :implied => Cell.original(mean)
+    :narrow => Cell { mean, coverage: @counts[x] }
+    :wide => Cell { mean, coverage: Int.wrap(@counts.load_le64(8 * x)) }
+  }
+}
+
+// Returns false if the count doesn't fit. A guard here would keep loops from being vectorized.
+inline fn store(kind: Counts, edit means: [u8], edit counts: [u8], x: Int, cell: Cell) -> Bool {
+  require kind != :implied, is_row(kind, means.size, counts.size), 0 <= x < means.size / 2
+
+  means.store_le16(2 * x, cell.mean.bits())
+  if kind is :wide {
+    counts.store_le64(8 * x, u64.wrap(cell.coverage))
+    return true
+  }
+
+  counts[x] = u8.wrap(cell.coverage)
+  0 <= cell.coverage <= 255
 }
 
 pub fn parent_at(upper: Row, lower: Row, x: Size) -> Cell {
   pool(upper.cell(2 * x), upper.cell(2 * x + 1), lower.cell(2 * x), lower.cell(2 * x + 1))
 }
 
+// Whether buffers of these sizes are right for the parents of a row.
+pub inline fn fits_parents(upper: Row, kind: Counts, means_size: Size, counts_size: Size) -> Bool {
+  kind != :implied
+    and is_row(kind, means_size, counts_size)
+    and means_size / 2 == (upper.width() + 1) / 2
+}
+
 // `lower` is empty at the bottom of a level whose height is odd.
-pub fn plain_pool_rows(upper: Row, lower: Row, edit means: [F16], edit coverage: [Int]) {
-  require means.size == (upper.means.size + 1) / 2, coverage.size == means.size
-  claim every x in 0..means.size {
-    Cell { mean: means[x], coverage: coverage[x] } == parent_at(upper, lower, x)
+pub fn plain_pool_rows(upper: Row, lower: Row, kind: Counts, edit means: [u8], edit counts: [u8]) {
+  require fits_parents(upper, kind, means.size, counts.size)
+  tested claim every x in 0..means.size / 2 {
+    Row { kind, means, counts }.cell(x) == parent_at(upper, lower, x)
   }
 
-  for x in 0..means.size {
-    parent = parent_at(upper, lower, x)
-    means[x] = parent.mean
-    coverage[x] = parent.coverage
+  for x in 0..means.size / 2 {
+    if not store(kind, edit means, edit counts, x, parent_at(upper, lower, x)) {
+      panic("a count doesn't fit in a byte")
+    }
+  }
+}
+
+// Has a vector loop for each pair of kinds that a pyramid has.
+pub simd fn pool_rows(upper: Row, lower: Row, kind: Counts, edit means: [u8], edit counts: [u8]) {
+  require fits_parents(upper, kind, means.size, counts.size)
+  tested claim same as plain_pool_rows
+
+  match (upper.kind, kind) {
+    (:implied, :narrow) => pool_pairs(upper, lower, :narrow, edit means, edit counts, :implied)
+    (:narrow, :narrow) => pool_pairs(upper, lower, :narrow, edit means, edit counts, :narrow)
+    (:narrow, :wide) => pool_pairs(upper, lower, :wide, edit means, edit counts, :narrow)
+    (:wide, :wide) => pool_pairs(upper, lower, :wide, edit means, edit counts, :wide)
+    else => plain_pool_rows(upper, lower, kind, edit means, edit counts)
   }
 }
 
 // Takes whole pairs of columns with no test for an edge, so that the loop is vectorized.
-pub simd fn pool_rows(upper: Row, lower: Row, edit means: [F16], edit coverage: [Int]) {
-  require means.size == (upper.means.size + 1) / 2, coverage.size == means.size
-  claim same as plain_pool_rows
+inline fn pool_pairs(
+  upper: Row,
+  lower: Row,
+  kind: Counts,
+  edit means: [u8],
+  edit counts: [u8],
+  from: Counts,
+) {
+  require fits_parents(upper, kind, means.size, counts.size)
+  tested claim same as plain_pool_rows
 
-  if lower.means.size != upper.means.size {
-    return plain_pool_rows(upper, lower, edit means, edit coverage)
+  if upper.kind != from or lower.kind != from or lower.width() != upper.width() {
+    return plain_pool_rows(upper, lower, kind, edit means, edit counts)
   }
 
-  pairs = upper.means.size / 2
-  for x in 0..pairs {
-    invariant means == plain_pool_rows.after(x).means
-    invariant coverage == plain_pool_rows.after(x).coverage
-
-    parent = pool(upper.at(2 * x), upper.at(2 * x + 1), lower.at(2 * x), lower.at(2 * x + 1))
-    means[x] = parent.mean
-    coverage[x] = parent.coverage
-  }
-
-  if pairs < means.size {
-    parent = pool(upper.at(2 * pairs), hole, lower.at(2 * pairs), hole)
-    means[pairs] = parent.mean
-    coverage[pairs] = parent.coverage
-  }
-}
-
-inline fn Row.at(self, x: Int) -> Cell { Cell { mean: @means[x], coverage: @coverage[x] } }
-
-// Like `pool_rows`, for two rows of the original raster, which are little-endian half floats.
-pub simd fn pool_original_rows(upper: [u8], lower: [u8], edit means: [F16], edit coverage: [Int]) {
-  require means.size == (upper.size / 2 + 1) / 2, coverage.size == means.size
-  claim every x in 0..means.size {
-    Cell { mean: means[x], coverage: coverage[x] } == original_parent_at(upper, lower, x)
-  }
-
-  pairs = min(upper.size, lower.size) / 4
+  pairs = upper.width() / 2
+  var all_fit = true
   for x in 0..pairs {
     parent = pool(
-      original_at(upper, 2 * x),
-      original_at(upper, 2 * x + 1),
-      original_at(lower, 2 * x),
-      original_at(lower, 2 * x + 1),
+      upper.at(2 * x, from),
+      upper.at(2 * x + 1, from),
+      lower.at(2 * x, from),
+      lower.at(2 * x + 1, from),
     )
-    means[x] = parent.mean
-    coverage[x] = parent.coverage
+    all_fit &= store(kind, edit means, edit counts, x, parent)
   }
 
-  // These are the blocks that cross an edge.
-  for x in pairs..means.size {
-    parent = original_parent_at(upper, lower, x)
-    means[x] = parent.mean
-    coverage[x] = parent.coverage
+  if pairs < means.size / 2 {
+    parent = pool(upper.at(2 * pairs, from), hole, lower.at(2 * pairs, from), hole)
+    all_fit &= store(kind, edit means, edit counts, pairs, parent)
   }
-}
 
-pub fn original_parent_at(upper: [u8], lower: [u8], x: Size) -> Cell {
-  pool(
-    original_cell(upper, 2 * x),
-    original_cell(upper, 2 * x + 1),
-    original_cell(lower, 2 * x),
-    original_cell(lower, 2 * x + 1),
-  )
-}
-
-// Returns a hole beyond the end of the row.
-fn original_cell(row: [u8], x: Int) -> Cell {
-  if 0 <= x < row.size / 2 { original_at(row, x) } else { hole }
-}
-
-inline fn original_at(row: [u8], x: Int) -> Cell {
-  Cell.original(F16.from_bits(row.load_le16(2 * x)))
+  if not all_fit { panic("a count doesn't fit in a byte") }
 }

@@ -4,49 +4,41 @@
 // the next. `span` is the side of the square of original cells that lies beneath one cell.
 import ./cell { Cell, is_sound_block }
 import ./level { Level }
-import ./raster { Raster }
 
-pub proof fn first_level_keeps_the_rules(raster: Raster) {
-  claim if raster.halved() returns first {
-    counts_real_cells(first, raster, 2) and every y in 0..first.shape.height {
-      every x in 0..first.shape.width { first.cell(x, y).is_nan() == raster.is_nan_block(x, y) }
-    }
+pub proof fn first_level_keeps_the_rules(raster: Level, first: Level) {
+  require raster.kind is :implied, raster.halves_to(first)
+  claim counts_real_cells(first, raster, 2) and every y in 0..first.shape.height {
+    every x in 0..first.shape.width { first.cell(x, y).is_nan() == raster.is_nan_block(x, y) }
   }
 
-  if raster.halved() returns first {
-    prove every y in 0..first.shape.height {
-      every x in 0..first.shape.width {
-        is_counted(first.cell(x, y), real_beneath(raster, x, y, 2))
-          and first.cell(x, y).is_nan() == raster.is_nan_block(x, y)
-      }
-    } by {
-      originals_add_up(raster, x, y)
+  prove every y in 0..first.shape.height {
+    every x in 0..first.shape.width {
+      is_counted(first.cell(x, y), real_beneath(raster, x, y, 2))
+        and first.cell(x, y).is_nan() == raster.is_nan_block(x, y)
     }
+  } by {
+    originals_add_up(raster, x, y)
   }
 }
 
-pub proof fn halving_keeps_the_rules(raster: Raster, level: Level, span: Int) {
-  require span >= 1, counts_real_cells(level, raster, span)
-  claim if level.halved() returns next {
-    counts_real_cells(next, raster, 2 * span) and every y in 0..next.shape.height {
-      every x in 0..next.shape.width { next.cell(x, y).is_nan() == level.is_nan_block(x, y) }
-    }
+pub proof fn halving_keeps_the_rules(raster: Level, level: Level, next: Level, span: Int) {
+  require span >= 1, counts_real_cells(level, raster, span), level.halves_to(next)
+  claim counts_real_cells(next, raster, 2 * span) and every y in 0..next.shape.height {
+    every x in 0..next.shape.width { next.cell(x, y).is_nan() == level.is_nan_block(x, y) }
   }
 
-  if level.halved() returns next {
-    prove every y in 0..next.shape.height {
-      every x in 0..next.shape.width {
-        is_counted(next.cell(x, y), real_beneath(raster, x, y, 2 * span))
-          and next.cell(x, y).is_nan() == level.is_nan_block(x, y)
-      }
-    } by {
-      children_add_up(raster, level, span, x, y)
+  prove every y in 0..next.shape.height {
+    every x in 0..next.shape.width {
+      is_counted(next.cell(x, y), real_beneath(raster, x, y, 2 * span))
+        and next.cell(x, y).is_nan() == level.is_nan_block(x, y)
     }
+  } by {
+    children_add_up(raster, level, span, x, y)
   }
 }
 
 // The level reaches over the whole raster, and each of its cells counts the real cells beneath it.
-pub spec fn counts_real_cells(level: Level, raster: Raster, span: Int) -> Bool {
+pub spec fn counts_real_cells(level: Level, raster: Level, span: Int) -> Bool {
   level.shape.width * span >= raster.shape.width
     and level.shape.height * span >= raster.shape.height
     and every y in 0..level.shape.height {
@@ -60,11 +52,11 @@ spec fn is_counted(cell: Cell, real: Int) -> Bool {
   cell.coverage == real and cell.is_nan() == (real == 0)
 }
 
-spec fn real_beneath(raster: Raster, x: Int, y: Int, span: Int) -> Int {
+spec fn real_beneath(raster: Level, x: Int, y: Int, span: Int) -> Int {
   real_in_area(raster, x * span, x * span + span, y * span, y * span + span)
 }
 
-spec fn real_in_area(raster: Raster, left: Int, right: Int, top: Int, bottom: Int) -> Int {
+spec fn real_in_area(raster: Level, left: Int, right: Int, top: Int, bottom: Int) -> Int {
   decreases bottom - top
   claim result >= 0
 
@@ -72,7 +64,7 @@ spec fn real_in_area(raster: Raster, left: Int, right: Int, top: Int, bottom: In
   real_in_area(raster, left, right, top, bottom - 1) + real_in_row(raster, left, right, bottom - 1)
 }
 
-spec fn real_in_row(raster: Raster, left: Int, right: Int, y: Int) -> Int {
+spec fn real_in_row(raster: Level, left: Int, right: Int, y: Int) -> Int {
   decreases right - left
   claim 0 <= result <= max(min(right, raster.shape.width), 0)
   claim if left >= raster.shape.width or not (0 <= y < raster.shape.height) { result == 0 }
@@ -81,7 +73,8 @@ spec fn real_in_row(raster: Raster, left: Int, right: Int, y: Int) -> Int {
   real_in_row(raster, left, right - 1, y) + if raster.cell(right - 1, y).is_nan() { 0 } else { 1 }
 }
 
-proof fn originals_add_up(raster: Raster, x: Int, y: Int) {
+proof fn originals_add_up(raster: Level, x: Int, y: Int) {
+  require raster.kind is :implied
   claim is_counted(raster.pooled(x, y), real_beneath(raster, x, y, 2))
   claim raster.pooled(x, y).is_nan() == raster.is_nan_block(x, y)
 
@@ -94,11 +87,12 @@ proof fn originals_add_up(raster: Raster, x: Int, y: Int) {
   original_is_counted(raster, 2 * x + 1, 2 * y + 1)  // lower right
 }
 
-proof fn original_is_counted(raster: Raster, x: Int, y: Int) {
+proof fn original_is_counted(raster: Level, x: Int, y: Int) {
+  require raster.kind is :implied
   claim is_counted(raster.cell(x, y), real_beneath(raster, x, y, 1))
 }
 
-proof fn children_add_up(raster: Raster, level: Level, span: Int, x: Int, y: Int) {
+proof fn children_add_up(raster: Level, level: Level, span: Int, x: Int, y: Int) {
   require span >= 1, x >= 0, y >= 0, counts_real_cells(level, raster, span)
   claim is_counted(level.pooled(x, y), real_beneath(raster, x, y, 2 * span))
   claim level.pooled(x, y).is_nan() == level.is_nan_block(x, y)
@@ -111,12 +105,12 @@ proof fn children_add_up(raster: Raster, level: Level, span: Int, x: Int, y: Int
 }
 
 // This includes the holes that stand in for children beyond an edge.
-proof fn child_is_counted(raster: Raster, level: Level, span: Int, x: Int, y: Int) {
+proof fn child_is_counted(raster: Level, level: Level, span: Int, x: Int, y: Int) {
   require span >= 1, x >= 0, y >= 0, counts_real_cells(level, raster, span)
   claim is_counted(level.cell(x, y), real_beneath(raster, x, y, span))
 }
 
-proof fn quarters_add_up(raster: Raster, x: Int, y: Int, span: Int) {
+proof fn quarters_add_up(raster: Level, x: Int, y: Int, span: Int) {
   require span >= 1
   claim real_beneath(raster, x, y, 2 * span)
     == real_beneath(raster, 2 * x, 2 * y, span)
@@ -132,7 +126,7 @@ proof fn quarters_add_up(raster: Raster, x: Int, y: Int, span: Int) {
   area_splits_down(raster, left, left + span, left + 2 * span, top + span, top + 2 * span)
 }
 
-proof fn area_is_bounded(raster: Raster, left: Int, right: Int, top: Int, bottom: Int) {
+proof fn area_is_bounded(raster: Level, left: Int, right: Int, top: Int, bottom: Int) {
   decreases bottom - top
   claim real_in_area(raster, left, right, top, bottom)
     <= raster.shape.width * max(min(bottom, raster.shape.height), 0)
@@ -144,7 +138,7 @@ proof fn area_is_bounded(raster: Raster, left: Int, right: Int, top: Int, bottom
 }
 
 proof fn area_splits_across(
-  raster: Raster,
+  raster: Level,
   left: Int,
   right: Int,
   top: Int,
@@ -158,7 +152,7 @@ proof fn area_splits_across(
 }
 
 proof fn area_splits_down(
-  raster: Raster,
+  raster: Level,
   left: Int,
   middle: Int,
   right: Int,

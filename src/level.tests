@@ -1,13 +1,28 @@
+import half { F16 }
+import ./layout
 import ./model { Grid, ModelLevel, Sample }
 
+fn decoded(level: Level) -> ModelLevel {
+  var cells = List<Cell>()
+  for y in 0..level.shape.height {
+    for x in 0..level.shape.width { cells.push(level.row(y).cell(x)) }
+  }
+
+  bits = cells.map(cell => cell.mean.bits())
+  ModelLevel {
+    grid: Grid { width: level.shape.width, height: level.shape.height, cells: bits },
+    coverage: cells.map(cell => cell.coverage),
+  }
+}
+
 fn levels_above(grid: Grid) -> List<ModelLevel> {
-  raster = Raster { shape: Shape { width: grid.width, height: grid.height }, bytes: grid.bytes() }
-  var levels = List<ModelLevel>(), current = raster.halved()
-  for _ in raster.shape.coarser() {
-    cells = current.means.map(mean => mean.bits())
-    means = Grid { width: current.shape.width, height: current.shape.height, cells }
-    levels.push(ModelLevel { grid: means, coverage: current.coverage })
-    current = current.halved()
+  var levels = List<ModelLevel>()
+  var shape = Shape { width: grid.width, height: grid.height }, bytes = grid.bytes()
+  for number in 1..=shape.coarser().size {
+    kind = layout.counts_of(number)
+    parents = Level { shape, kind: layout.counts_of(number - 1), bytes }.halved(kind)
+    (shape, bytes) = (shape.halved(), parents)
+    levels.push(decoded(Level { shape, kind, bytes }))
   }
 
   levels
