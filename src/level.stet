@@ -1,5 +1,6 @@
 // A raster or a level of its pyramid in memory, or a run of its rows, and how it's halved.
 import ./cell { Cell, hole, pool }
+import ./quick
 import ./rows { Counts, Row }
 import ./shape { Shape, Side }
 
@@ -55,7 +56,7 @@ pub fn Level.halve(self, kind: Counts, edit out: [u8]) {
   for y in 0..shape.height {
     edit row = out.chunk(y, row_size(shape.width, kind))
     split = 2 * shape.width
-    rows.pool_rows(@row(2 * y), @row(2 * y + 1), kind, edit row[..split], edit row[split..])
+    quick.pool_rows(@row(2 * y), @row(2 * y + 1), kind, edit row[..split], edit row[split..])
   }
 }
 

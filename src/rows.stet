@@ -29,6 +29,16 @@ pub fn Row.cell(self, x: Int) -> Cell {
   if 0 <= x < @width() { @at(x, @kind) } else { hole }
 }
 
+pub inline fn Row.columns(self, left: Size, right: Size) -> Row {
+  require left <= right <= @width()
+
+  Row {
+    kind: @kind,
+    means: @means[2 * left..2 * right],
+    counts: @counts[left * @kind.size..right * @kind.size],
+  }
+}
+
 // A loop passes the row's kind as a literal, so that it isn't tested for each cell.
 inline fn Row.at(self, x: Int, kind: Counts) -> Cell {
   require kind == @kind, 0 <= x < @width()

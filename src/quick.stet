@@ -1,0 +1,156 @@
+// Pools the first levels in 32-bit floats, 16 parents at a time, wherever that can't change a bit.
+//
+// A half float times a one-byte count has at most 19 bits, so it's exact in an F32. A block's sum
+// usually is too, and each addition is checked. Dividing an exact sum rounds once, and narrowing
+// the quotient rounds again, which could only matter if the quotient had been rounded onto the
+// midpoint of two half floats. But a midpoint has 12 bits, so its product with the count is an F32
+// too, and any other F32 sum is too far from that for its quotient to round there.
+import half { F16 }
+import ./cell { hole }
+import ./rows { Counts, Row, fits_parents }
+
+const lanes = 16
+const span = 2 * lanes  // the children in each row beneath them
+
+// After a sum that isn't exact, this many parents are pooled in 64-bit floats.
+const detour = 64
+
+pub fn pool_rows(upper: Row, lower: Row, kind: Counts, edit means: [u8], edit counts: [u8]) {
+  require fits_parents(upper, kind, means.size, counts.size)
+  tested claim same as rows.plain_pool_rows
+
+  is_pair = lower.kind == upper.kind and lower.width() == upper.width()
+  if not is_pair or upper.width() < span or upper.kind is :wide or kind is :wide {
+    return rows.pool_rows(upper, lower, kind, edit means, edit counts)
+  }
+
+  var x: Size = 0
+  while x < counts.size {
+    x = pool_while_exact(upper, lower, x, edit means, edit counts)
+    end = min(x + detour, counts.size)
+    (left, right) = (min(2 * x, upper.width()), min(2 * end, upper.width()))
+    rows.pool_rows(
+      upper.columns(left, right),
+      lower.columns(left, right),
+      kind,
+      edit means[2 * x..2 * end],
+      edit counts[x..end],
+    )
+    x = end
+  }
+}
+
+// Pools whole groups from parent `start` on, and returns the first parent that it hasn't pooled.
+simd fn pool_while_exact(
+  upper: Row,
+  lower: Row,
+  start: Size,
+  edit means: [u8],
+  edit counts: [u8],
+) -> Size {
+  require lower.kind == upper.kind, lower.means.size == upper.means.size, upper.kind != :wide
+  require fits_parents(upper, :narrow, means.size, counts.size)
+
+  var x = start
+  if upper.kind is :implied {
+    while 4 * (x + lanes) <= upper.means.size
+        and pool_group(
+          originals(upper, 2 * x),
+          originals(lower, 2 * x),
+          x,
+          edit means,
+          edit counts,
+        ) {
+      x += lanes
+    }
+  } else {
+    while 4 * (x + lanes) <= upper.means.size
+        and pool_group(counted(upper, 2 * x), counted(lower, 2 * x), x, edit means, edit counts) {
+      x += lanes
+    }
+  }
+
+  x
+}
+
+// One row's children of a group of parents. A total is a mean times its count, or 0 for a hole.
+data Children { totals: [F32; span], counts: [Count; span] }
+type Count = i32 where 0 <= it <= 255
+
+inline fn means_at(row: Row, x: Size) -> [F32; span] {
+  require 2 * (x + span) <= row.means.size
+
+  var means = [F32(0); span]
+  for k in 0..span {
+    means[k] = F16.from_bits(row.means.load_le16(2 * (x + k))).to_f32()
+  }
+
+  means
+}
+
+inline fn originals(row: Row, x: Size) -> Children {
+  require 2 * (x + span) <= row.means.size
+
+  means = means_at(row, x)
+  var totals = [F32(0); span], counts = [Count(0); span]
+  for k in 0..span {
+    totals[k] = if means[k].is_nan() { 0.0 } else { means[k] }
+    counts[k] = if means[k].is_nan() { 0 } else { 1 }
+  }
+
+  Children { totals, counts }
+}
+
+inline fn counted(row: Row, x: Size) -> Children {
+  require 2 * (x + span) <= row.means.size, x + span <= row.counts.size
+
+  means = means_at(row, x)
+  var totals = [F32(0); span], counts = [Count(0); span]
+  for k in 0..span { counts[k] = row.counts[x + k] }
+  for k in 0..span {
+    totals[k] = if counts[k] == 0 { 0.0 } else { means[k] * F32(counts[k]) }
+  }
+
+  Children { totals, counts }
+}
+
+// Writes the parents from `x` on, or returns false if any of them needs more than an F32 or a byte.
+inline fn pool_group(
+  upper: Children,
+  lower: Children,
+  x: Size,
+  edit means: [u8],
+  edit counts: [u8],
+) -> Bool {
+  require x + lanes <= counts.size, means.size == 2 * counts.size
+
+  var columns = [F32(0); span], column_counts = [i32(0); span], inexact: u32 = 0
+  for k in 0..span {
+    columns[k] = upper.totals[k] + lower.totals[k]
+    column_counts[k] = upper.counts[k] + lower.counts[k]
+    inexact |= if is_exact(upper.totals[k], lower.totals[k]) { 0 } else { u32(1) << k }
+  }
+
+  var totals = [F32(0); lanes], coverage = [i32(0); lanes]
+  for k in 0..lanes {
+    totals[k] = columns[2 * k] + columns[2 * k + 1]
+    coverage[k] = column_counts[2 * k] + column_counts[2 * k + 1]
+    inexact |= if is_exact(columns[2 * k], columns[2 * k + 1]) & (coverage[k] <= 255) {
+      0
+    } else {
+      u32(1) << k
+    }
+  }
+
+  if inexact != 0 { return false }
+  for k in 0..lanes {
+    mean = F16.from_f32(totals[k] / F32(coverage[k]))
+    means.store_le16(2 * (x + k), if coverage[k] == 0 { hole.mean.bits() } else { mean.bits() })
+  }
+
+  for k in 0..lanes { counts[x + k] = u8(coverage[k]) }
+  true
+}
+
+// Whether a + b is finite and isn't rounded. Taking the larger one from the sum is always exact.
+inline fn is_exact(a: F32, b: F32) -> Bool { (a + b - a == b) & (a + b - b == a) }
