@@ -1,30 +1,51 @@
 // Writes the pyramid of a raster file.
 //
-// The raster is never in memory whole. It's cut into strips of rows, and each core takes a strip
-// through the first few levels while it's in the cache, and writes each to its place in the file.
-// The last of those levels is small, so it's put back together and halved the rest of the way.
-import ./crew { Outcome }
+// The raster is never in memory whole. It's cut into tall bands, and a core takes a band through as
+// many levels as leave it one row high, reading a strip of a few rows at a time. Those last rows
+// are small, so they're put together and halved the rest of the way.
+import ./cascade { BlockSize, Cascade, Outcome }
+import ./crew
 import ./draft { Draft }
 import ./layout { Place }
 import ./level { Level }
 import ./raster_file { RasterFile }
 import ./report { LevelTime }
-import ./shape { Shape, Side }
+import ./shape { Shape }
 
-pub const strip_levels = 4
+// How the work is cut up, which doesn't affect what's written. A band has 2^band_levels rows, so no
+// block of those levels straddles two bands. A strip has `strip_pairs` pairs of rows.
+pub data Cuts { band_levels: Int, strip_pairs: Size, block_size: BlockSize }
+  where 1 <= band_levels <= 32 and strip_pairs >= 1
 
-// Strips begin at multiples of this row, so that no block of those levels straddles two of them.
-const strip_alignment = 1 << strip_levels
+// A band's last row stays in memory, and with this many levels it's a fiftieth of the band's size.
+const min_band_levels = 4
 
-const usual_strip_cells = 1 << 18
+// A smaller band isn't worth a thread.
+const min_band_cells = 1 << 18
 
-// Returns the time that each level took to pool and encode, added up over the cores. A strip has
-// about `strip_cells` cells, which doesn't affect what's written.
-pub fn write_pyramid(
-  source: RasterFile,
-  out: Draft,
-  strip_cells: Size = usual_strip_cells,
-) -> List<LevelTime> {
+// That's enough for the cores to finish together. More would add small writes at the bands' edges.
+const bands_per_core = 16
+
+// A strip and the rows above it should fit in a core's cache.
+const strip_cells = 1 << 17
+
+// The system caches a file in large pages if it's written in whole, aligned blocks, and those go to
+// the disk faster.
+const block_size = 1 << 18
+
+pub fn Cuts.new(shape: Shape, core_count: Int) -> Cuts {
+  require core_count >= 1
+
+  rows = max(shape.height / (bands_per_core * core_count), min_band_cells / shape.width)
+  Cuts {
+    band_levels: max(u64(rows).bit_width() - 1, min_band_levels),
+    strip_pairs: max(strip_cells / (2 * shape.width), 1),
+    block_size,
+  }
+}
+
+// Returns the time that each level took to pool, added up over the cores.
+pub fn write_pyramid(source: RasterFile, out: Draft, cuts: Cuts) -> List<LevelTime> {
   places = layout.places(source.shape)
   out.reserve(layout.end_of(places))
   out.write_at(0, layout.pyramid_header(source.shape))
@@ -33,48 +54,37 @@ pub fn write_pyramid(
   }
 
   if places.is_empty() { return [] }
-  depth = min(strip_levels, places.size)
-  height = source.shape.height
-  strip_height = rows_per_strip(source.shape, strip_cells)
-  strips = crew.run(height.ceil_div(strip_height), out, index => {
-    top = index * strip_height
-    shape = Shape { width: source.shape.width, height: min(strip_height, height - top) }
-    bytes = source.read_cells(top * shape.width, shape.width * shape.height)
-    write_levels(shape, bytes, top, places[..depth], out)
+  depth = min(cuts.band_levels, places.size)
+  bands = crew.run(places[depth - 1].shape.height, out, index => {
+    write_band(source, index, places[..depth], cuts, out)
   })
 
   var times = List.filled(depth, 0s)
-  for strip in strips {
-    for index, time in strip.times { times[index] += time }
+  for band in bands {
+    for index, time in band.times { times[index] += time }
   }
 
-  joined = strips.flat_map(strip => strip.coarsest)
-  times.append(write_levels(places[depth - 1].shape, joined, 0, places[depth..], out).times)
+  if depth < places.size {
+    bytes = bands.flat_map(band => band.coarsest)
+    joined = Level { shape: places[depth - 1].shape, kind: layout.counts_of(depth), bytes }
+    times.append(Cascade(places[depth..], 0, cuts.block_size).finish(joined, out).times)
+  }
+
   List.filled_by(places.size, index => LevelTime { shape: places[index].shape, time: times[index] })
 }
 
-pub fn rows_per_strip(shape: Shape, strip_cells: Size = usual_strip_cells) -> Side {
-  min(max(strip_cells / shape.width, 1).round_up(strip_alignment), shape.height)
-}
-
-// Halves some rows of a level once for each place, and writes the results there. The first of the
-// rows lies above row `top` of the raster.
-fn write_levels(
-  take shape: Shape,
-  take bytes: List<u8>,
-  top: Size,
-  places: [Place],
-  out: Draft,
-) -> Outcome {
-  var times = List<Duration>()
-  for place in places {
-    start = Clock.monotonic()
-    children = Level { shape, kind: layout.counts_of(place.number - 1), bytes }
-    parents = children.halved(layout.counts_of(place.number))
-    times.push(Clock.monotonic() - start)
-    out.write_at(place.row_start(top >> place.number), parents)
-    (shape, bytes) = (shape.halved(), parents)
+fn write_band(source: RasterFile, index: Size, places: [Place], cuts: Cuts, out: Draft) -> Outcome {
+  var top = index << places.size
+  bottom = min((index + 1) << places.size, source.shape.height)
+  var cascade = Cascade(places, top, cuts.block_size), buffer = List<u8>()
+  loop {
+    shape = Shape { width: source.shape.width, height: min(2 * cuts.strip_pairs, bottom - top) }
+    size = level.size_of(shape, :implied)
+    buffer.grow_to(size, 0)
+    source.read_from_row(top, edit buffer[..size])
+    strip = Level { shape, kind: :implied, bytes: buffer[..size] }
+    top += shape.height
+    if top == bottom { return cascade.finish(strip, out) }
+    cascade.add(strip, out)
   }
-
-  Outcome { times, coarsest: bytes }
 }

@@ -5,15 +5,13 @@
 import cores
 import io
 import tasks
+import ./cascade { Outcome }
 import ./draft { Draft }
 
 // The shortest time from the start of one sync to the next. A small build ends before the first.
 const sync_interval = 20ms
 
 const job_finished = tasks.Notify.new()
-
-// What a job leaves for the caller: the time it spent on each level, and its last level's rows.
-pub data Outcome { times: List<Duration>, coarsest: List<u8> }
 
 type Jobs { count: Size, started: Size = 0, finished: List<(Size, Outcome)> = [] }
 

@@ -1,6 +1,5 @@
-// Predicts the time that a build will spend on each level, by timing the raster's first strip.
+// Predicts the time that a build will spend on each level, by timing the raster's first rows.
 import extra/timing
-import ./build
 import ./layout
 import ./level { Level }
 import ./raster_file { RasterFile }
@@ -8,23 +7,27 @@ import ./report { LevelTime }
 import ./shape { Shape }
 
 const options = timing.Options { time_per_case: 100ms, rounds: 20 }
+const sample_levels = 4
+const sample_cells = 1 << 18
 const max_sample_width = 1 << 17
 
 pub fn level_times(source: RasterFile) -> List<LevelTime> {
   shape = sample_shape(source.shape)
-  sample = source.read_cells(0, shape.width * shape.height)
+  var sample = List.filled(level.size_of(shape, :implied), u8(0))
+  source.read_from_row(0, edit sample)
   scaled(source.shape.coarser(), nanos_per_parent(shape, sample))
 }
 
 // A sample is timed many times over, so a very wide strip would take longer than the build.
 fn sample_shape(raster: Shape) -> Shape {
-  Shape { width: min(raster.width, max_sample_width), height: build.rows_per_strip(raster) }
+  height = max(sample_cells / raster.width, 1).round_up(1 << sample_levels)
+  Shape { width: min(raster.width, max_sample_width), height: min(height, raster.height) }
 }
 
-// Measures each of the levels that a build takes a strip through.
+// Measures the first few levels above a sample.
 fn nanos_per_parent(take shape: Shape, take bytes: List<u8>) -> List<F64> {
   var costs = List<F64>()
-  for number in 1..=build.strip_levels {
+  for number in 1..=sample_levels {
     children = Level { shape, kind: layout.counts_of(number - 1), bytes }
     kind = layout.counts_of(number)
     var parents = children.halved(kind)

@@ -1,4 +1,5 @@
 import cli
+import cores
 import io
 import system
 import ./build
@@ -21,7 +22,9 @@ fn build_file(raster: Path, pyramid: Path) {
   if io.is_same_file(raster, pyramid) { fail OutputIsInput {} }
   start = Clock.monotonic()
   times = draft.save(pyramid, out => {
-    raster_file.with_open(raster, source => build.write_pyramid(source, out))
+    raster_file.with_open(raster, source => {
+      build.write_pyramid(source, out, build.Cuts(source.shape, cores.count()))
+    })
   })
 
   elapsed = Clock.monotonic() - start

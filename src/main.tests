@@ -30,7 +30,7 @@ test "the pyramid's file matches the model's" (sample: Sample) with scenarios {
   })
 }
 
-// On the simulated machine, computing takes no time, and saving a file takes 12 ms.
+// On the simulated machine, computing takes no time, a read takes 2 ms and a save 12 ms.
 const land_table = """
   level      width     height      core time
       1         10         18       0.000 ms
@@ -44,7 +44,7 @@ const land_table = """
 test "a build reports each level's time" with scenarios {
   with_tool(() => {
     expect run_command("build land out")
-      == CommandResult { stdout: "{land_table}\nbuilt in 12.000 ms, with reading and writing\n" }
+      == CommandResult { stdout: "{land_table}\nbuilt in 14.000 ms, with reading and writing\n" }
   })
 }
 

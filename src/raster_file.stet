@@ -15,7 +15,9 @@ pub fn with_open<T: Owned, E>(path: Path, use: fn(RasterFile) -> T fails E) -> T
   source.file.fail_if_changed(() => use(source))
 }
 
-// Returns the bytes of `count` consecutive cells, starting at number `first`.
-pub fn RasterFile.read_cells(self, first: Size, count: Size) -> List<u8> {
-  @file.read_exact(header_size + 2 * first, 2 * count) else fail @file.error(:changed)
+// Fills `bytes` with consecutive cells, from the start of row `top` on.
+pub fn RasterFile.read_from_row(self, top: Size, edit bytes: [u8]) {
+  if @file.read_at(header_size + 2 * @shape.width * top, edit bytes) < bytes.size {
+    fail @file.error(:changed)
+  }
 }
