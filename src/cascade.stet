@@ -7,31 +7,39 @@ import ./layout { Place }
 import ./level { Level }
 import ./shape { Shape }
 
+const max_block_halvings = 4
+
 // One level's latest rows. `buffer[..filled]` belongs at offset `at` of the file, and the next
 // level has taken the rows in `buffer[..taken]`.
 type Stage {
   place: Place,
+  block_size: BlockSize,
   at: Size,
-  buffer: List<u8>,
+  buffer: List<u8> = [],
   taken: Size = 0,
   filled: Size = 0,
   time: Duration = 0s,
 }
 
-pub type Cascade { stages: List<Stage>, block_size: BlockSize }
+pub type Cascade { stages: List<Stage> }
 pub type BlockSize = Size where it > 0
 
 // What's left of a cascade: the time that it spent on each level, and its last level's rows.
 pub data Outcome { times: List<Duration>, coarsest: List<u8> }
 
 // Starts on the rows above row `top` of the raster. Until the last, every write ends at a multiple
-// of `block_size`.
+// of its level's block size. That's `block_size` for the first level, and halves with each one
+// after, since those have less to write and so less to gain from a large buffer.
 pub fn Cascade.new(places: [Place], top: Size, block_size: BlockSize) -> Cascade {
   require not places.is_empty()
 
-  stages =
-    places.map(place => Stage { place, at: place.row_start(top >> place.number), buffer: [] })
-  Cascade { stages, block_size }
+  Cascade {
+    stages: List.filled_by(places.size, index => Stage {
+      place: places[index],
+      block_size: max(block_size >> min(index, max_block_halvings), 1),
+      at: places[index].row_start(top >> places[index].number),
+    }),
+  }
 }
 
 // Takes the next rows of the level below the first place.
@@ -39,10 +47,7 @@ pub fn Cascade.add(edit self, children: Level, out: Draft) {
   require children.shape.height % 2 == 0
 
   @pool(children, is_last: false)
-  for edit stage in @stages {
-    end = stage.at + stage.taken
-    stage.write(max(end - end % @block_size - stage.at, 0), out)
-  }
+  for edit stage in @stages { stage.write_whole_blocks(out) }
 }
 
 // Takes the last rows, of which there may be an odd number.
@@ -79,16 +84,21 @@ fn pass_up(edit finer: Stage, edit coarser: Stage, is_last: Bool) {
 
 fn Stage.add_parents_of(edit self, children: Level) {
   start = Clock.monotonic()
-  end = @filled + children.shape.halved().height * @place.row_size()
+  size = children.shape.halved().height * @place.row_size()
+
+  // At most a block and an odd row are ever left over, and a list that doubled would waste memory.
+  if @buffer.is_empty() { @buffer.reserve(@block_size + @place.row_size() + size) }
+  end = @filled + size
   @buffer.grow_to(end, 0)
   children.halve(layout.counts_of(@place.number), edit @buffer[@filled..end])
   @filled = end
   @time += Clock.monotonic() - start
 }
 
-// Writes the first `size` bytes, and moves the rest to the front.
-fn Stage.write(edit self, size: Size, out: Draft) {
-  if size == 0 { return }
+// Writes the blocks that the next level is done with, and moves the rest to the front.
+fn Stage.write_whole_blocks(edit self, out: Draft) {
+  size = @taken - (@at + @taken) % @block_size
+  if size <= 0 { return }
   out.write_at(@at, @buffer[..size])
   @buffer.copy_items(size, 0, @filled - size)
   (@at, @taken, @filled) = (@at + size, @taken - size, @filled - size)
