@@ -20,7 +20,7 @@ fn Level.row(self, y: Size) -> Row {
 
 // Returns a hole beyond the level's edges.
 pub spec fn Level.cell(self, x: Int, y: Int) -> Cell {
-  if y < 0 { hole } else { @row(y).cell(x) }
+  if 0 <= x < @shape.width and 0 <= y < @shape.height { @row(y).cell(x) } else { hole }
 }
 
 // The parent of the block whose top left cell is at (2x, 2y).

@@ -51,18 +51,23 @@ inline fn Row.at(self, x: Int, kind: Counts) -> Cell {
   }
 }
 
-// Returns false if the count doesn't fit. A guard here would keep loops from being vectorized.
-inline fn store(kind: Counts, edit means: [u8], edit counts: [u8], x: Int, cell: Cell) -> Bool {
+inline fn Counts.holds(self, count: Int) -> Bool { self is :wide or 0 <= count <= 255 }
+
+// The caller checks that the count fits. A guard here would keep loops from being vectorized.
+inline fn store(kind: Counts, edit means: [u8], edit counts: [u8], x: Int, cell: Cell) {
   require kind != :implied, is_row(kind, means.size, counts.size), 0 <= x < means.size / 2
+  claim if kind.holds(cell.coverage) { Row { kind, means, counts }.cell(x) == cell }
+  claim every i in 0..x {
+    Row { kind, means, counts }.cell(i)
+      == Row { kind, means: old means, counts: old counts }.cell(i)
+  }
 
   means.store_le16(2 * x, cell.mean.bits())
   if kind is :wide {
     counts.store_le64(8 * x, u64.wrap(cell.coverage))
-    return true
+  } else {
+    counts[x] = u8.wrap(cell.coverage)
   }
-
-  counts[x] = u8.wrap(cell.coverage)
-  0 <= cell.coverage <= 255
 }
 
 pub fn parent_at(upper: Row, lower: Row, x: Size) -> Cell {
@@ -79,21 +84,25 @@ pub inline fn fits_parents(upper: Row, kind: Counts, means_size: Size, counts_si
 // `lower` is empty at the bottom of a level whose height is odd.
 pub fn plain_pool_rows(upper: Row, lower: Row, kind: Counts, edit means: [u8], edit counts: [u8]) {
   require fits_parents(upper, kind, means.size, counts.size)
-  tested claim every x in 0..means.size / 2 {
+  claim every x in 0..means.size / 2 {
     Row { kind, means, counts }.cell(x) == parent_at(upper, lower, x)
   }
 
   for x in 0..means.size / 2 {
-    if not store(kind, edit means, edit counts, x, parent_at(upper, lower, x)) {
-      panic("a count doesn't fit in a byte")
+    invariant every i in 0..x {
+      Row { kind, means, counts }.cell(i) == parent_at(upper, lower, i)
     }
+
+    parent = parent_at(upper, lower, x)
+    if not kind.holds(parent.coverage) { panic("a count doesn't fit in a byte") }
+    store(kind, edit means, edit counts, x, parent)
   }
 }
 
 // Has a vector loop for each pair of kinds that a pyramid has.
 pub simd fn pool_rows(upper: Row, lower: Row, kind: Counts, edit means: [u8], edit counts: [u8]) {
   require fits_parents(upper, kind, means.size, counts.size)
-  tested claim same as plain_pool_rows
+  claim same as plain_pool_rows
 
   match (upper.kind, kind) {
     (:implied, :narrow) => pool_pairs(upper, lower, :narrow, edit means, edit counts, :implied)
@@ -114,7 +123,7 @@ inline fn pool_pairs(
   from: Counts,
 ) {
   require fits_parents(upper, kind, means.size, counts.size)
-  tested claim same as plain_pool_rows
+  claim same as plain_pool_rows
 
   if upper.kind != from or lower.kind != from or lower.width() != upper.width() {
     return plain_pool_rows(upper, lower, kind, edit means, edit counts)
@@ -123,18 +132,28 @@ inline fn pool_pairs(
   pairs = upper.width() / 2
   var all_fit = true
   for x in 0..pairs {
+    invariant all_fit == plain_pool_rows.reaches(x)
+    invariant means == plain_pool_rows.after(x).means
+    invariant counts == plain_pool_rows.after(x).counts
+
     parent = pool(
       upper.at(2 * x, from),
       upper.at(2 * x + 1, from),
       lower.at(2 * x, from),
       lower.at(2 * x + 1, from),
     )
-    all_fit &= store(kind, edit means, edit counts, x, parent)
+    prove parent == parent_at(upper, lower, x)
+    prove plain_pool_rows.reaches(x + 1)
+    all_fit &= kind.holds(parent.coverage)
+    store(kind, edit means, edit counts, x, parent)
   }
 
   if pairs < means.size / 2 {
     parent = pool(upper.at(2 * pairs, from), hole, lower.at(2 * pairs, from), hole)
-    all_fit &= store(kind, edit means, edit counts, pairs, parent)
+    prove parent == parent_at(upper, lower, pairs)
+    prove plain_pool_rows.reaches(pairs + 1)
+    all_fit &= kind.holds(parent.coverage)
+    store(kind, edit means, edit counts, pairs, parent)
   }
 
   if not all_fit { panic("a count doesn't fit in a byte") }

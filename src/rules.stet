@@ -1,7 +1,8 @@
 // The rules about holes and coverage, proved for a whole pyramid. Nothing here runs.
 //
 // The first lemma shows that level 1 keeps them, and the second that each level passes them on to
-// the next. `span` is the side of the square of original cells that lies beneath one cell.
+// the next, wherever `halves_to` holds between them, as `Level.halve` is tested to make it. `span`
+// is the side of the square of original cells that lies beneath one cell.
 import ./cell { Cell, is_sound_block }
 import ./level { Level }
 
