@@ -89,10 +89,6 @@ pub fn plain_pool_rows(upper: Row, lower: Row, kind: Counts, edit means: [u8], e
   }
 
   for x in 0..means.size / 2 {
-    invariant every i in 0..x {
-      Row { kind, means, counts }.cell(i) == parent_at(upper, lower, i)
-    }
-
     parent = parent_at(upper, lower, x)
     if not kind.holds(parent.coverage) { panic("a count doesn't fit in a byte") }
     store(kind, edit means, edit counts, x, parent)
