@@ -3,7 +3,7 @@
 import file_changes { SaveOptions }
 import file_details
 import io
-import system { FileId, FsError }
+import system { FileId }
 
 pub type Draft { file: FileId, path: Path }
 

@@ -53,19 +53,15 @@ simd fn pool_while_exact(
 
   var x = start
   if upper.kind is :implied {
-    while 4 * (x + lanes) <= upper.means.size
-        and pool_group(
-          originals(upper, 2 * x),
-          originals(lower, 2 * x),
-          x,
-          edit means,
-          edit counts,
-        ) {
+    while 4 * (x + lanes) <= upper.means.size {
+      (above, below) = (originals(upper, 2 * x), originals(lower, 2 * x))
+      if not pool_group(above, below, x, edit means, edit counts) { break }
       x += lanes
     }
   } else {
-    while 4 * (x + lanes) <= upper.means.size
-        and pool_group(counted(upper, 2 * x), counted(lower, 2 * x), x, edit means, edit counts) {
+    while 4 * (x + lanes) <= upper.means.size {
+      (above, below) = (counted(upper, 2 * x), counted(lower, 2 * x))
+      if not pool_group(above, below, x, edit means, edit counts) { break }
       x += lanes
     }
   }
