@@ -76,9 +76,15 @@ type Count = i32 where 0 <= it <= 255
 inline fn means_at(row: Row, x: Size) -> [F32; span] {
   require 2 * (x + span) <= row.means.size
 
+  // With AVX2, one loop over the whole span would convert a lane at a time.
   var means = [F32(0); span]
-  for k in 0..span {
-    means[k] = F16.from_bits(row.means.load_le16(2 * (x + k))).to_f32()
+  for side in 0..2 {
+    var part = [F32(0); lanes]
+    for k in 0..lanes {
+      part[k] = F16.from_bits(row.means.load_le16(2 * (x + side * lanes + k))).to_f32()
+    }
+
+    for k in 0..lanes { means[side * lanes + k] = part[k] }
   }
 
   means
