@@ -16,7 +16,8 @@
 ## Other rules
 - Any NaN in the input is a hole, whatever its sign and payload. A hole is written as 0x7e00.
 - A level is pooled from the previous level's 16-bit means, and not from the original cells.
-- A mean is worked out in 64-bit floats, and rounded to the nearest half float, with ties to even.
+- A mean is the one that 64-bit floats give, rounded to the nearest half float, with ties to even.
 - A 1 by 1 raster has no coarser levels, so its pyramid is only a header. A side of 0 is refused.
 - Both files have to be regular files, and not pipes. An existing pyramid is replaced.
+- A build sets the whole pyramid's space aside first, so a disk that's too full fails it at once.
 - A build fails if the raster's size or modification time changes while it's read.

@@ -8,7 +8,7 @@ lie beneath each. Those coverage counts are written alongside each level.
     pyramid estimate RASTER         predict those times from a few rows, and write nothing
 
 It exits with 1 for a bad raster or a file that can't be read or written, and with 2 for a bad
-command line. A level's "core time" is spent pooling and encoding it, added up over all the cores.
+command line. A level's "core time" is spent pooling it, added up over all the cores.
 
 ## Try it
 Build the program, make a 3 x 3 raster that has four 10s and a lonely 60, and pool it:
@@ -54,24 +54,34 @@ Numbers are little-endian, cells are IEEE 754 binary16, and rows go from top to 
   followed by `width` unsigned counts. The count size is 1 byte in levels 1 to 3, and 8 after that.
 
 ## Sizing a job
-The raster is read in strips, on every core. Its pyramid takes about half as much disk as it does,
-and about a fifth of its size in memory. On four cores, a 70,001 x 70,001 raster (9.8 GB, in the
-cache) took 6 s and 2 GB. A raster that's only a few cells wide or a few hundred high takes more for
-its size: up to twice as much disk, and about six times as much memory.
+The raster is read a few rows at a time, on every core, and the pyramid goes to the disk as it's
+made, so the disk usually sets the pace. A pyramid takes about half as much disk as its raster.
+Memory depends on the width, and hardly on the height: each core needs up to 15 bytes for each
+column, and about half a megabyte besides.
+
+On four cores, an 86,400 x 43,200 mosaic (7.5 GB, in the cache) took 2.1 s and 9 MB, which is as fast
+as that disk could write its 3.9 GB. It took 5 s when the raster had to be read from the disk too,
+and replacing an earlier pyramid added 1 s. A raster that's only a few cells wide takes up to twice
+its size on disk.
 
 ## What's proved
-These hold for every raster, whenever the functions that halve it in memory return:
-- A parent is NaN exactly when all of its children are.
-- A parent's coverage is the number of real original cells beneath it, at every level.
+These hold for every input, whenever the functions return:
+- The 64-bit loops give each parent in a row by the pooling rule, and the vector loop over pairs of
+  columns gives the same bits as the plain one-cell-at-a-time loop.
+- If each level is pooled from the last by that rule, a parent is NaN exactly when all of its
+  children are, and its coverage is the number of real original cells beneath it. That the tool's
+  levels are pooled so is only tested, as below.
 - Each level's sides are the previous level's halved and rounded up, and the levels end at 1 x 1.
-- The vector loop over pairs of columns gives the same bits as the plain one-cell-at-a-time loop.
 - A header is accepted exactly when it's well formed and matches the size of its file.
 
 ## What's only tested
+- Most of levels 1 to 3 is pooled by a quicker loop in 32-bit floats, which leaves any sum that it
+  would round to the 64-bit one. It gives the same bits as the plain loop.
+- Halving a level applies those loops to the right rows.
 - A parent lies between its smallest and largest present children, and is their weighted mean. The
   means are compared with a model in exact integers.
-- Cutting the raster into strips, joining them, and laying out the file. Whole files are compared
-  with models byte for byte, up to 49 million cells.
+- Cutting the raster into bands and strips, joining them, and laying out the file. Whole files are
+  compared with models byte for byte, up to 49 million cells.
 - A kill, a power cut or a failing disk leaves the old output or the new one, and the raster is
   never overwritten.
 - The timings' table and an estimate's arithmetic. Nothing checks how close an estimate comes.
