@@ -57,7 +57,7 @@ Numbers are little-endian, cells are IEEE 754 binary16, and rows go from top to 
 The raster is read a few rows at a time, on every core, and the pyramid goes to the disk as it's
 made, so the disk usually sets the pace. A pyramid takes about half as much disk as its raster.
 Memory depends on the width, and hardly on the height: each core needs up to 15 bytes for each
-column, and about half a megabyte besides.
+column, and a megabyte or two besides.
 
 On four cores, an 86,400 x 43,200 mosaic (7.5 GB, in the cache) took 2.1 s and 9 MB, which is as fast
 as that disk could write its 3.9 GB. It took 5 s when the raster had to be read from the disk too,
