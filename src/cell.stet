@@ -1,5 +1,7 @@
 // One cell of a pyramid, and the rule that pools a block of four into their parent.
 import half { F16 }
+import ./block { Block }
+import ./proofs/averaging
 
 // `coverage` is how many real cells of the original raster lie beneath this one.
 pub data Cell { mean: F16, coverage: Int }
@@ -21,40 +23,21 @@ pub spec fn Cell.is_nan(self) -> Bool { @mean.to_f32().is_nan() }
 // Whether the mean and the coverage agree about whether there's any data.
 pub spec fn Cell.is_sound(self) -> Bool { @coverage >= 0 and @is_nan() == (@coverage == 0) }
 
-// Whether each of a block's cells is sound, and together they cover no more cells than a file
-// holds.
-pub spec fn is_sound_block(a: Cell, b: Cell, c: Cell, d: Cell) -> Bool {
-  a.is_sound()
-    and b.is_sound()
-    and c.is_sound()
-    and d.is_sound()
-    and a.coverage + b.coverage + c.coverage + d.coverage <= 1 << 56
-}
-
-// A comparison with a NaN is false, so only the present children count.
-spec fn Cell.is_between(self, children: [Cell]) -> Bool {
-  (any child in children { child.mean.to_f32() <= @mean.to_f32() })
-    and (any child in children { child.mean.to_f32() >= @mean.to_f32() })
-}
-
 // Returns the parent of a block, whose upper row is a and b, and whose lower row is c and d.
 pub inline fn pool(a: Cell, b: Cell, c: Cell, d: Cell) -> Cell {
+  spec block = Block { a, b, c, d }
   claim never panics
-  claim if is_sound_block(a, b, c, d) {
-    result.is_sound()
-      and result.coverage == a.coverage + b.coverage + c.coverage + d.coverage
-      and result.is_nan() == (a.is_nan() and b.is_nan() and c.is_nan() and d.is_nan())
-  }
-
-  // The prover doesn't know that rounding to a half float keeps order.
-  tested claim if is_sound_block(a, b, c, d) and not result.is_nan() {
-    result.is_between([a, b, c, d])
-  }
+  claim if block.is_sound() { block.allows(result) }
 
   // This never wraps in a sound block. An overflow guard would keep loops from being vectorized,
   // and so would moving the division under the `if`.
   coverage = a.coverage +% b.coverage +% c.coverage +% d.coverage
   mean = ((a.total() + b.total()) + (c.total() + d.total())) / F64(coverage)
+  proof if block.is_sound() and coverage > 0 {
+    prove identical(mean, block.mean())
+    averaging.f64_mean_is_right(block)
+  }
+
   Cell { mean: if coverage == 0 { F16.from_bits(hole_bits) } else { rounded(mean) }, coverage }
 }
 

@@ -3,7 +3,7 @@
 // The first lemma shows that level 1 keeps them, and the second that each level passes them on to
 // the next, wherever `halves_to` holds between them, as `Level.halve` is tested to make it. `span`
 // is the side of the square of original cells that lies beneath one cell.
-import ./cell { Cell, is_sound_block }
+import ./cell { Cell }
 import ./level { Level }
 
 pub proof fn first_level_keeps_the_rules(raster: Level, first: Level) {
