@@ -9,7 +9,11 @@ pub spec data Block { a: Cell, b: Cell, c: Cell, d: Cell }
 pub spec fn Block.allows(self, parent: Cell) -> Bool {
   parent.coverage == @coverage()
     and parent.is_nan() == @is_nan()
-    and if @is_nan() { parent.mean.bits() == 0x7e00 } else { @surrounds(parent.mean) }
+    and if @is_nan() {
+      parent.mean.bits() == 0x7e00
+    } else {
+      @surrounds(parent.mean) and @averages_to(parent.mean)
+    }
 }
 
 pub spec fn Block.coverage(self) -> Int { @a.coverage + @b.coverage + @c.coverage + @d.coverage }
@@ -31,6 +35,24 @@ pub spec fn Block.surrounds(self, mean: F16) -> Bool {
   (a <= x or b <= x or c <= x or d <= x) and (a >= x or b >= x or c >= x or d >= x)
 }
 
+// Whether this is the weighted mean, as nearly as a half float can say. An infinite child decides
+// it.
+pub spec fn Block.averages_to(self, mean: F16) -> Bool {
+  x = F64(mean.to_f32())
+  match (@has(F32.infinity()), @has(-F32.infinity())) {
+    (false, false) => is_near(mean, @mean(), @mean_size())
+    (true, false) => x == F64.infinity()
+    (false, true) => x == -F64.infinity()
+    (true, true) => x == 0.0
+  }
+}
+
+// Allows for one rounding to a half float, which has 11 bits and steps of at least 2^-24, and for
+// the far smaller errors of adding up in 32-bit floats.
+pub spec fn is_near(rounded: F16, mean: F64, size: F64) -> Bool {
+  (F64(rounded.to_f32()) - mean).abs() <= mean.abs() / 2048.0 + 3.1e-8 + size * 1e-6
+}
+
 pub spec fn Block.has(self, value: F32) -> Bool {
   @a.mean.to_f32() == value
     or @b.mean.to_f32() == value
@@ -43,6 +65,12 @@ pub spec fn Block.is_finite(self) -> Bool { not @has(F32.infinity()) and not @ha
 // The mean of the present children, each weighted by its coverage.
 pub spec fn Block.mean(self) -> F64 {
   ((weighted(@a) + weighted(@b)) + (weighted(@c) + weighted(@d))) / F64(@coverage())
+}
+
+// The same without their signs. A sum's errors are in proportion to this.
+pub spec fn Block.mean_size(self) -> F64 {
+  ((weighted(@a).abs() + weighted(@b).abs()) + (weighted(@c).abs() + weighted(@d).abs()))
+    / F64(@coverage())
 }
 
 pub spec fn weighted(cell: Cell) -> F64 {

@@ -29,6 +29,11 @@ pub inline fn pool(a: Cell, b: Cell, c: Cell, d: Cell) -> Cell {
   claim never panics
   claim if block.is_sound() { block.allows(result) }
 
+  // The mean is rounded once, from 64-bit floats.
+  claim if block.is_sound() and block.is_finite() and not block.is_nan() {
+    result.mean == F16.from_f64(block.mean())
+  }
+
   // This never wraps in a sound block. An overflow guard would keep loops from being vectorized,
   // and so would moving the division under the `if`.
   coverage = a.coverage +% b.coverage +% c.coverage +% d.coverage

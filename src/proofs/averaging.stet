@@ -1,6 +1,7 @@
-// Why a mean that's worked out in floats, and then rounded, stays between its block's children.
+// Why a mean that's worked out in floats, and then rounded, stays between its block's children,
+// and near their weighted mean.
 import half { F16 }
-import ../block { Block, weighted }
+import ../block { Block, is_near, weighted }
 import ../cell { Cell }
 import ./rounding { margin }
 
@@ -11,9 +12,66 @@ spec fn has_mean(block: Block) -> Bool {
 
 pub proof fn f64_mean_is_right(block: Block) {
   require block.is_sound(), block.coverage() > 0
-  claim block.surrounds(F16.from_f64(if block.mean().is_nan() { 0.0 } else { block.mean() }))
 
-  if block.is_finite() { mean_is_between(block) } else { infinities_decide(block) }
+  spec rounded = F16.from_f64(if block.mean().is_nan() { 0.0 } else { block.mean() })
+  claim block.surrounds(rounded) and block.averages_to(rounded)
+  claim if block.is_finite() { not block.mean().is_nan() }
+
+  if block.is_finite() {
+    mean_is_between(block)
+    size_is_bounded(block)
+    f64_stays_near(block.mean(), block.mean_size())
+  } else {
+    infinities_decide(block)
+    prove block.mean().is_nan() or block.mean().abs() == F64.infinity()
+    rounding.keeps_infinities(block.mean())
+  }
+}
+
+spec fn is_size_of(mean: F64, size: F64) -> Bool {
+  0.0 <= size <= 1e23 and mean.abs() <= size * 1.001 + 1e-30
+}
+
+proof fn size_is_bounded(block: Block) {
+  require has_mean(block)
+  claim is_size_of(block.mean(), block.mean_size())
+
+  share_is_bounded(block.a)
+  share_is_bounded(block.b)
+  share_is_bounded(block.c)
+  share_is_bounded(block.d)
+  sizes_add(
+    weighted(block.a),
+    weighted(block.b),
+    weighted(block.c),
+    weighted(block.d),
+    F64(block.coverage()),
+  )
+}
+
+proof fn sizes_add(a: F64, b: F64, c: F64, d: F64, count: F64) {
+  require a.abs() <= 1e22, b.abs() <= 1e22, c.abs() <= 1e22, d.abs() <= 1e22, 1.0 <= count <= 1e17
+
+  spec size = (a.abs() + b.abs()) + (c.abs() + d.abs())
+  claim is_size_of(((a + b) + (c + d)) / count, size / count)
+
+  prove ((a + b) + (c + d)).abs() <= size * 1.000_1 + 1e-40
+}
+
+proof fn f64_stays_near(mean: F64, size: F64) {
+  require mean.abs() <= 65_505.0, is_size_of(mean, size)
+  claim is_near(F16.from_f64(mean), mean, size)
+
+  x = rounding.stand_in(mean)
+  stays_near(x, mean, size)
+}
+
+proof fn stays_near(x: F32, mean: F64, size: F64) {
+  require mean.abs() <= 65_505.0, is_size_of(mean, size)
+  require (F64(x) - mean).abs() <= size * 6e-7 + 1e-15, x.abs() <= 65_506.0
+  claim is_near(F16.from_f32(x), mean, size)
+
+  rounding.error_is_small(x)
 }
 
 proof fn infinities_decide(block: Block) {

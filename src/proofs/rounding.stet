@@ -40,6 +40,43 @@ pub proof fn stays_at_least(x: F32, limit: F16) {
   keeps_order(edge, x)
 }
 
+pub proof fn keeps_infinities(x: F64) {
+  claim if x.abs() == F64.infinity() { F64(F16.from_f64(x).to_f32()) == x }
+  claim F16.from_f64(0.0).to_f32() == 0.0
+}
+
+pub spec fn is_small_error(rounded: F32, x: F32) -> Bool {
+  (F64(rounded) - F64(x)).abs() <= F64(x).abs() / 2047.99 + 3.01e-8
+}
+
+// The library only says this up to the largest half float, and a mean may stray just past that.
+pub proof fn error_is_small(x: F32) {
+  require x.abs() <= 65_506.0
+  claim is_small_error(F16.from_f32(x).to_f32(), x)
+
+  if x.abs() <= 65_504.0 {
+    rounding_is_small(F16.from_f32(x).to_f32(), x)
+  } else {
+    largest = F16.from_bits(if x > 0.0 { 0x7bff } else { 0xfbff })
+    prove largest.to_f32() == if x > 0.0 { 65_504.0 } else { -65_504.0 }
+    stays_at_least(x, largest)
+    stays_at_most(x, largest)
+    prove F16.from_f32(x).to_f32() == largest.to_f32()
+    rounding_is_small(F16.from_f32(x).to_f32(), x)
+  }
+}
+
+proof fn rounding_is_small(rounded: F32, x: F32) {
+  require x.abs() <= 65_506.0
+  require if x.abs() <= 65_504.0 {
+    half.is_rounding(rounded, x, 65_504.0, 2048.0, 3e-8)
+  } else {
+    rounded == if x > 0.0 { 65_504.0 } else { -65_504.0 }
+  }
+
+  claim is_small_error(rounded, x) by { cases x.abs() <= 65_504.0, rounded - x >= 0.0, x >= 0.0 }
+}
+
 // An F32 that rounds to the same half float as x: the nearest one, or one that's next to that.
 pub spec fn stand_in(x: F64) -> F32 {
   opaque
