@@ -5,6 +5,12 @@ import ./cell { Cell }
 // A parent's children. The upper row is a and b, and the lower row is c and d.
 pub spec data Block { a: Cell, b: Cell, c: Cell, d: Cell }
 
+// Nothing is asked of the parent of a block that's unsound. rules.stet shows that there are none.
+pub spec fn Block.pools_to(self, parent: Cell) -> Bool {
+  opaque
+  not @is_sound() or @allows(parent)
+}
+
 // Whether `parent` keeps every rule about a parent of this block.
 pub spec fn Block.allows(self, parent: Cell) -> Bool {
   parent.coverage == @coverage()

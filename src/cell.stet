@@ -27,7 +27,7 @@ pub spec fn Cell.is_sound(self) -> Bool { @coverage >= 0 and @is_nan() == (@cove
 pub inline fn pool(a: Cell, b: Cell, c: Cell, d: Cell) -> Cell {
   spec block = Block { a, b, c, d }
   claim never panics
-  claim if block.is_sound() { block.allows(result) }
+  claim block.pools_to(result) by { unfold block.pools_to(result) }
 
   // The mean is rounded once, from 64-bit floats.
   claim if block.is_sound() and block.is_finite() and not block.is_nan() {

@@ -5,9 +5,14 @@
 // the quotient rounds again, which could only matter if the quotient had been rounded onto the
 // midpoint of two half floats. But a midpoint has 12 bits, so its product with the count is an F32
 // too, and any other F32 sum is too far from that for its quotient to round there.
+//
+// That argument is only tested. What's proved is that these parents keep the rules of block.stet.
+part proofs/lanes
+
 import half { F16 }
-import ./cell { hole }
-import ./rows { Counts, Row, fits_parents }
+import ./cell { Cell, hole }
+import ./proofs/quick_means
+import ./rows { Counts, Row, are_pooled, fits_parents }
 
 const lanes = 16
 const span = 2 * lanes  // the children in each row beneath them
@@ -17,6 +22,7 @@ const detour = 64
 
 pub fn pool_rows(upper: Row, lower: Row, kind: Counts, edit means: [u8], edit counts: [u8]) {
   require fits_parents(upper, kind, means.size, counts.size)
+  claim are_pooled(upper, lower, Row { kind, means, counts }, means.size / 2)
   tested claim same as rows.plain_pool_rows
 
   is_pair = lower.kind == upper.kind and lower.width() == upper.width()
@@ -26,6 +32,8 @@ pub fn pool_rows(upper: Row, lower: Row, kind: Counts, edit means: [u8], edit co
 
   var x: Size = 0
   while x < counts.size {
+    invariant x <= counts.size and are_pooled(upper, lower, Row { kind, means, counts }, x)
+
     x = pool_while_exact(upper, lower, x, edit means, edit counts)
     end = min(x + detour, counts.size)
     (left, right) = (min(2 * x, upper.width()), min(2 * end, upper.width()))
@@ -50,18 +58,30 @@ simd fn pool_while_exact(
 ) -> Size {
   require lower.kind == upper.kind, lower.means.size == upper.means.size, upper.kind != :wide
   require fits_parents(upper, :narrow, means.size, counts.size)
+  proved require start <= counts.size
+  proved require are_pooled(upper, lower, Row { kind: :narrow, means, counts }, start)
+  claim start <= result <= counts.size
+  claim are_pooled(upper, lower, Row { kind: :narrow, means, counts }, result)
 
   var x = start
   if upper.kind is :implied {
     while 4 * (x + lanes) <= upper.means.size {
+      invariant start <= x <= counts.size
+      invariant are_pooled(upper, lower, Row { kind: :narrow, means, counts }, x)
+
       (above, below) = (originals(upper, 2 * x), originals(lower, 2 * x))
       if not pool_group(above, below, x, edit means, edit counts) { break }
+      proof group_is_pooled(upper, lower, above, below, Row { kind: :narrow, means, counts }, x)
       x += lanes
     }
   } else {
     while 4 * (x + lanes) <= upper.means.size {
+      invariant start <= x <= counts.size
+      invariant are_pooled(upper, lower, Row { kind: :narrow, means, counts }, x)
+
       (above, below) = (counted(upper, 2 * x), counted(lower, 2 * x))
       if not pool_group(above, below, x, edit means, edit counts) { break }
+      proof group_is_pooled(upper, lower, above, below, Row { kind: :narrow, means, counts }, x)
       x += lanes
     }
   }
@@ -75,6 +95,7 @@ type Count = i32 where 0 <= it <= 255
 
 inline fn means_at(row: Row, x: Size) -> [F32; span] {
   require 2 * (x + span) <= row.means.size
+  claim every k in 0..span { identical(result[k], row.cell(x + k).mean.to_f32()) }
 
   // With AVX2, one loop over the whole span would convert a lane at a time.
   var means = [F32(0); span]
@@ -92,12 +113,24 @@ inline fn means_at(row: Row, x: Size) -> [F32; span] {
 
 inline fn originals(row: Row, x: Size) -> Children {
   require 2 * (x + span) <= row.means.size
+  claim if row.kind is :implied { result.are_from(row, x) }
 
   means = means_at(row, x)
   var totals = [F32(0); span], counts = [Count(0); span]
   for k in 0..span {
+    invariant every j in 0..k {
+      counts[j] == (if means[j].is_nan() { 0 } else { 1 })
+        and identical(totals[j], if means[j].is_nan() { 0.0 } else { means[j] })
+    }
+
     totals[k] = if means[k].is_nan() { 0.0 } else { means[k] }
     counts[k] = if means[k].is_nan() { 0 } else { 1 }
+  }
+
+  proof if row.kind is :implied {
+    prove every k in 0..span { is_child(row.cell(x + k), totals[k], counts[k]) } by {
+      original_is_child(row, x + k)
+    }
   }
 
   Children { totals, counts }
@@ -105,6 +138,7 @@ inline fn originals(row: Row, x: Size) -> Children {
 
 inline fn counted(row: Row, x: Size) -> Children {
   require 2 * (x + span) <= row.means.size, x + span <= row.counts.size
+  claim if row.kind is :narrow { result.are_from(row, x) }
 
   means = means_at(row, x)
   var totals = [F32(0); span], counts = [Count(0); span]
@@ -125,6 +159,16 @@ inline fn pool_group(
   edit counts: [u8],
 ) -> Bool {
   require x + lanes <= counts.size, means.size == 2 * counts.size
+  claim if result {
+    every k in 0..lanes {
+      is_lane(Row { kind: :narrow, means, counts }.cell(x + k), upper, lower, k)
+    }
+  }
+
+  claim every i in 0..x {
+    Row { kind: :narrow, means, counts }.cell(i)
+      == Row { kind: :narrow, means: old means, counts: old counts }.cell(i)
+  }
 
   var columns = [F32(0); span], column_counts = [i32(0); span], inexact: u32 = 0
   for k in 0..span {
@@ -135,6 +179,15 @@ inline fn pool_group(
 
   var totals = [F32(0); lanes], coverage = [i32(0); lanes]
   for k in 0..lanes {
+    invariant every j in 0..k {
+      identical(totals[j], lane_total(upper, lower, j))
+        and coverage[j] == lane_coverage(upper, lower, j)
+    }
+
+    invariant if inexact == 0 {
+      every j in 0..k { totals[j].is_finite() and coverage[j] <= 255 }
+    }
+
     totals[k] = columns[2 * k] + columns[2 * k + 1]
     coverage[k] = column_counts[2 * k] + column_counts[2 * k + 1]
     inexact |= if is_exact(columns[2 * k], columns[2 * k + 1]) & (coverage[k] <= 255) {
@@ -146,6 +199,11 @@ inline fn pool_group(
 
   if inexact != 0 { return false }
   for k in 0..lanes {
+    invariant every i in 0..2 * x { means[i] == (old means)[i] }
+    invariant every j in 0..k {
+      means.load_le16(2 * (x + j)) == quick_means.parent_of(totals[j], coverage[j]).mean.bits()
+    }
+
     mean = F16.from_f32(totals[k] / F32(coverage[k]))
     means.store_le16(2 * (x + k), if coverage[k] == 0 { hole.mean.bits() } else { mean.bits() })
   }

@@ -1,5 +1,6 @@
 // Pools two rows of children into one row of parents. Rows stay as they are in the files.
 import half { F16 }
+import ./block { Block }
 import ./cell { Cell, hole, pool }
 
 // How a row stores its coverage counts, and the bytes that each takes. An original raster has none,
@@ -71,7 +72,26 @@ inline fn store(kind: Counts, edit means: [u8], edit counts: [u8], x: Int, cell:
 }
 
 pub fn parent_at(upper: Row, lower: Row, x: Size) -> Cell {
+  claim block_at(upper, lower, x).pools_to(result)
+
   pool(upper.cell(2 * x), upper.cell(2 * x + 1), lower.cell(2 * x), lower.cell(2 * x + 1))
+}
+
+// The children of parent x.
+pub spec fn block_at(upper: Row, lower: Row, x: Int) -> Block {
+  Block {
+    a: upper.cell(2 * x),
+    b: upper.cell(2 * x + 1),
+    c: lower.cell(2 * x),
+    d: lower.cell(2 * x + 1),
+  }
+}
+
+// Whether the first `count` cells of `parents` keep the rules.
+pub spec fn are_pooled(upper: Row, lower: Row, parents: Row, count: Int) -> Bool {
+  require 0 <= count <= parents.width()
+
+  every x in 0..count { block_at(upper, lower, x).pools_to(parents.cell(x)) }
 }
 
 // Whether buffers of these sizes are right for the parents of a row.
@@ -99,6 +119,7 @@ pub fn plain_pool_rows(upper: Row, lower: Row, kind: Counts, edit means: [u8], e
 pub simd fn pool_rows(upper: Row, lower: Row, kind: Counts, edit means: [u8], edit counts: [u8]) {
   require fits_parents(upper, kind, means.size, counts.size)
   claim same as plain_pool_rows
+  claim are_pooled(upper, lower, Row { kind, means, counts }, means.size / 2)
 
   match (upper.kind, kind) {
     (:implied, :narrow) => pool_pairs(upper, lower, :narrow, edit means, edit counts, :implied)
@@ -120,6 +141,9 @@ inline fn pool_pairs(
 ) {
   require fits_parents(upper, kind, means.size, counts.size)
   claim same as plain_pool_rows
+  claim every x in 0..means.size / 2 {
+    Row { kind, means, counts }.cell(x) == parent_at(upper, lower, x)
+  }
 
   if upper.kind != from or lower.kind != from or lower.width() != upper.width() {
     return plain_pool_rows(upper, lower, kind, edit means, edit counts)
@@ -131,6 +155,11 @@ inline fn pool_pairs(
     invariant all_fit == plain_pool_rows.reaches(x)
     invariant means == plain_pool_rows.after(x).means
     invariant counts == plain_pool_rows.after(x).counts
+    invariant if all_fit {
+      every i in 0..x {
+        Row { kind, means, counts }.cell(i) == parent_at(upper, lower, i)
+      }
+    }
 
     parent = pool(
       upper.at(2 * x, from),

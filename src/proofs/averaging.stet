@@ -6,7 +6,7 @@ import ../cell { Cell }
 import ./rounding { margin }
 
 // Whether the block has readings, and none is infinite.
-spec fn has_mean(block: Block) -> Bool {
+pub spec fn has_mean(block: Block) -> Bool {
   block.is_sound() and block.coverage() > 0 and block.is_finite()
 }
 
@@ -28,11 +28,11 @@ pub proof fn f64_mean_is_right(block: Block) {
   }
 }
 
-spec fn is_size_of(mean: F64, size: F64) -> Bool {
+pub spec fn is_size_of(mean: F64, size: F64) -> Bool {
   0.0 <= size <= 1e23 and mean.abs() <= size * 1.001 + 1e-30
 }
 
-proof fn size_is_bounded(block: Block) {
+pub proof fn size_is_bounded(block: Block) {
   require has_mean(block)
   claim is_size_of(block.mean(), block.mean_size())
 
@@ -66,7 +66,7 @@ proof fn f64_stays_near(mean: F64, size: F64) {
   stays_near(x, mean, size)
 }
 
-proof fn stays_near(x: F32, mean: F64, size: F64) {
+pub proof fn stays_near(x: F32, mean: F64, size: F64) {
   require mean.abs() <= 65_505.0, is_size_of(mean, size)
   require (F64(x) - mean).abs() <= size * 6e-7 + 1e-15, x.abs() <= 65_506.0
   claim is_near(F16.from_f32(x), mean, size)
@@ -114,7 +114,7 @@ proof fn share_is_bounded(cell: Cell) {
   rounding.is_in_range(cell.mean)
 }
 
-proof fn mean_is_between(block: Block) {
+pub proof fn mean_is_between(block: Block) {
   require has_mean(block)
   claim block.mean().abs() <= 65_505.0 and block.surrounds(F16.from_f64(block.mean()))
 
@@ -127,7 +127,7 @@ proof fn mean_is_between(block: Block) {
 }
 
 // Returns the smallest and the largest of the present children.
-spec fn extremes(block: Block) -> (F16, F16) {
+pub spec fn extremes(block: Block) -> (F16, F16) {
   opaque
 
   require has_mean(block)
@@ -149,7 +149,7 @@ spec fn higher(a: F16, b: F16) -> F16 {
   if b.to_f32().is_nan() or a.to_f32() >= b.to_f32() { a } else { b }
 }
 
-spec fn is_bounded(block: Block, low: F32, high: F32) -> Bool {
+pub spec fn is_bounded(block: Block, low: F32, high: F32) -> Bool {
   -65_504.0 <= low <= high <= 65_504.0
     and (block.a.is_nan() or low <= block.a.mean.to_f32() <= high)
     and (block.b.is_nan() or low <= block.b.mean.to_f32() <= high)
