@@ -1,7 +1,8 @@
 // A raster or a level of its pyramid in memory, or a run of its rows, and how it's halved.
+import ./block { Block }
 import ./cell { Cell, hole, pool }
 import ./quick
-import ./rows { Counts, Row }
+import ./rows { Counts, Row, are_pooled }
 import ./shape { Shape, Side }
 
 // The bytes are as they are in the file: each row's means followed by its counts, from the top
@@ -23,46 +24,66 @@ pub spec fn Level.cell(self, x: Int, y: Int) -> Cell {
   if 0 <= x < @shape.width and 0 <= y < @shape.height { @row(y).cell(x) } else { hole }
 }
 
-// The parent of the block whose top left cell is at (2x, 2y).
-pub spec fn Level.pooled(self, x: Int, y: Int) -> Cell {
-  pool(
-    @cell(2 * x, 2 * y),
-    @cell(2 * x + 1, 2 * y),
-    @cell(2 * x, 2 * y + 1),
-    @cell(2 * x + 1, 2 * y + 1),
-  )
-}
-
-pub spec fn Level.is_nan_block(self, x: Int, y: Int) -> Bool {
-  @cell(2 * x, 2 * y).is_nan()
-    and @cell(2 * x + 1, 2 * y).is_nan()
-    and @cell(2 * x, 2 * y + 1).is_nan()
-    and @cell(2 * x + 1, 2 * y + 1).is_nan()
+// The children of the parent at (x, y).
+pub spec fn Level.block(self, x: Int, y: Int) -> Block {
+  Block {
+    a: @cell(2 * x, 2 * y),
+    b: @cell(2 * x + 1, 2 * y),
+    c: @cell(2 * x, 2 * y + 1),
+    d: @cell(2 * x + 1, 2 * y + 1),
+  }
 }
 
 // Whether `next` is the next coarser level.
 pub spec fn Level.halves_to(self, next: Level) -> Bool {
   @shape.halves_to(next.shape) and every y in 0..next.shape.height {
-    every x in 0..next.shape.width { next.cell(x, y) == @pooled(x, y) }
+    every x in 0..next.shape.width { @block(x, y).pools_to(next.cell(x, y)) }
+  }
+}
+
+// Whether `next` has the very bits that the 64-bit rule gives.
+spec fn Level.halves_exactly_to(self, next: Level) -> Bool {
+  every y in 0..next.shape.height {
+    every x in 0..next.shape.width {
+      Block { a, b, c, d } = @block(x, y)
+      next.cell(x, y) == pool(a, b, c, d)
+    }
   }
 }
 
 // Fills `out` with the next coarser level, whose counts are of this kind.
 pub fn Level.halve(self, kind: Counts, edit out: [u8]) {
   require kind != :implied, out.size == size_of(@shape.halved(), kind)
-  tested claim @halves_to(Level { shape: @shape.halved(), kind, bytes: out })
+  claim @halves_to(Level { shape: @shape.halved(), kind, bytes: out })
+  tested claim @halves_exactly_to(Level { shape: @shape.halved(), kind, bytes: out })
 
   shape = @shape.halved()
   for y in 0..shape.height {
+    invariant every done in 0..y {
+      @has_parents(done, Level { shape, kind, bytes: out }.row(done))
+    }
+
+    spec before = out
     edit row = out.chunk(y, row_size(shape.width, kind))
     split = 2 * shape.width
     quick.pool_rows(@row(2 * y), @row(2 * y + 1), kind, edit row[..split], edit row[split..])
+    prove @has_parents(y, Level { shape, kind, bytes: out }.row(y))
+    prove every done in 0..y {
+      Level { shape, kind, bytes: out }.row(done) == Level { shape, kind, bytes: before }.row(done)
+    }
   }
+}
+
+// Whether `parents` is row y of the next coarser level.
+spec fn Level.has_parents(self, y: Size, parents: Row) -> Bool {
+  are_pooled(@row(2 * y), @row(2 * y + 1), parents, parents.width())
 }
 
 // Returns the bytes of the next coarser level.
 pub fn Level.halved(self, kind: Counts) -> List<u8> {
   require kind != :implied
+  claim result.size == size_of(@shape.halved(), kind)
+  claim @halves_to(Level { shape: @shape.halved(), kind, bytes: result })
 
   var bytes = List.filled(size_of(@shape.halved(), kind), u8(0))
   @halve(kind, edit bytes)

@@ -1,40 +1,32 @@
-// The rules about holes and coverage, proved for a whole pyramid. Nothing here runs.
+// The rules about holes, coverage and means, proved for a whole pyramid. Nothing here runs.
 //
-// The first lemma shows that level 1 keeps them, and the second that each level passes them on to
-// the next, wherever `halves_to` holds between them, as `Level.halve` is tested to make it. `span`
+// `Level.halve` is proved to give a level that its own `halves_to`. That asks nothing of a block
+// whose counts and holes disagree, so the lemmas here show that a pyramid has no such block. `span`
 // is the side of the square of original cells that lies beneath one cell.
 import ./cell { Cell }
 import ./level { Level }
 
-pub proof fn first_level_keeps_the_rules(raster: Level, first: Level) {
-  require raster.kind is :implied, raster.halves_to(first)
-  claim counts_real_cells(first, raster, 2) and every y in 0..first.shape.height {
-    every x in 0..first.shape.width { first.cell(x, y).is_nan() == raster.is_nan_block(x, y) }
+// `levels` is a raster, followed by what halving it again and again gives.
+pub proof fn every_level_keeps_the_rules(levels: [Level], number: Int) {
+  require 1 <= number < levels.size, levels[0].kind is :implied
+  require every i in 1..levels.size { levels[i - 1].halves_to(levels[i]) }
+  decreases number
+  claim counts_real_cells(levels[number], levels[0], 1 << number)
+  claim allows_each(levels[number - 1], levels[number])
+
+  if number == 1 {
+    raster_counts_itself(levels[0])
+  } else {
+    every_level_keeps_the_rules(levels, number - 1)
   }
 
-  prove every y in 0..first.shape.height {
-    every x in 0..first.shape.width {
-      is_counted(first.cell(x, y), real_beneath(raster, x, y, 2))
-        and first.cell(x, y).is_nan() == raster.is_nan_block(x, y)
-    }
-  } by {
-    originals_add_up(raster, x, y)
-  }
+  halving_keeps_the_rules(levels[0], levels[number - 1], levels[number], 1 << (number - 1))
 }
 
-pub proof fn halving_keeps_the_rules(raster: Level, level: Level, next: Level, span: Int) {
-  require span >= 1, counts_real_cells(level, raster, span), level.halves_to(next)
-  claim counts_real_cells(next, raster, 2 * span) and every y in 0..next.shape.height {
-    every x in 0..next.shape.width { next.cell(x, y).is_nan() == level.is_nan_block(x, y) }
-  }
-
-  prove every y in 0..next.shape.height {
-    every x in 0..next.shape.width {
-      is_counted(next.cell(x, y), real_beneath(raster, x, y, 2 * span))
-        and next.cell(x, y).is_nan() == level.is_nan_block(x, y)
-    }
-  } by {
-    children_add_up(raster, level, span, x, y)
+// Each cell of `next` keeps all the rules about a parent of its children.
+pub spec fn allows_each(level: Level, next: Level) -> Bool {
+  every y in 0..next.shape.height {
+    every x in 0..next.shape.width { level.block(x, y).allows(next.cell(x, y)) }
   }
 }
 
@@ -47,6 +39,33 @@ pub spec fn counts_real_cells(level: Level, raster: Level, span: Int) -> Bool {
         is_counted(level.cell(x, y), real_beneath(raster, x, y, span))
       }
     }
+}
+
+proof fn raster_counts_itself(raster: Level) {
+  require raster.kind is :implied
+  claim counts_real_cells(raster, raster, 1)
+
+  prove every y in 0..raster.shape.height {
+    every x in 0..raster.shape.width {
+      is_counted(raster.cell(x, y), real_beneath(raster, x, y, 1))
+    }
+  } by {
+    original_is_counted(raster, x, y)
+  }
+}
+
+proof fn halving_keeps_the_rules(raster: Level, level: Level, next: Level, span: Int) {
+  require span >= 1, counts_real_cells(level, raster, span), level.halves_to(next)
+  claim counts_real_cells(next, raster, 2 * span) and allows_each(level, next)
+
+  prove every y in 0..next.shape.height {
+    every x in 0..next.shape.width {
+      is_counted(next.cell(x, y), real_beneath(raster, x, y, 2 * span))
+        and level.block(x, y).allows(next.cell(x, y))
+    }
+  } by {
+    children_add_up(raster, level, span, x, y, next.cell(x, y))
+  }
 }
 
 spec fn is_counted(cell: Cell, real: Int) -> Bool {
@@ -74,30 +93,18 @@ spec fn real_in_row(raster: Level, left: Int, right: Int, y: Int) -> Int {
   real_in_row(raster, left, right - 1, y) + if raster.cell(right - 1, y).is_nan() { 0 } else { 1 }
 }
 
-proof fn originals_add_up(raster: Level, x: Int, y: Int) {
-  require raster.kind is :implied
-  claim is_counted(raster.pooled(x, y), real_beneath(raster, x, y, 2))
-  claim raster.pooled(x, y).is_nan() == raster.is_nan_block(x, y)
-
-  quarters_add_up(raster, x, y, 1)
-
-  // Each quarter is one original cell.
-  original_is_counted(raster, 2 * x, 2 * y)          // upper left
-  original_is_counted(raster, 2 * x + 1, 2 * y)      // upper right
-  original_is_counted(raster, 2 * x, 2 * y + 1)      // lower left
-  original_is_counted(raster, 2 * x + 1, 2 * y + 1)  // lower right
-}
-
 proof fn original_is_counted(raster: Level, x: Int, y: Int) {
   require raster.kind is :implied
   claim is_counted(raster.cell(x, y), real_beneath(raster, x, y, 1))
 }
 
-proof fn children_add_up(raster: Level, level: Level, span: Int, x: Int, y: Int) {
+proof fn children_add_up(raster: Level, level: Level, span: Int, x: Int, y: Int, parent: Cell) {
   require span >= 1, x >= 0, y >= 0, counts_real_cells(level, raster, span)
-  claim is_counted(level.pooled(x, y), real_beneath(raster, x, y, 2 * span))
-  claim level.pooled(x, y).is_nan() == level.is_nan_block(x, y)
+  require level.block(x, y).pools_to(parent)
+  claim is_counted(parent, real_beneath(raster, x, y, 2 * span))
+  claim level.block(x, y).allows(parent)
 
+  unfold level.block(x, y).pools_to(parent)
   quarters_add_up(raster, x, y, span)
   child_is_counted(raster, level, span, 2 * x, 2 * y)
   child_is_counted(raster, level, span, 2 * x + 1, 2 * y)
