@@ -8,6 +8,7 @@ import ./crew
 import ./draft { Draft }
 import ./layout { Place }
 import ./level { Level }
+import ./proofs/counts
 import ./raster_file { RasterFile }
 import ./report { LevelTime }
 import ./shape { Shape }
@@ -35,6 +36,7 @@ const block_size = 1 << 18
 
 pub fn Cuts.new(shape: Shape, core_count: Int) -> Cuts {
   require core_count >= 1
+  claim result.band_levels >= min_band_levels
 
   rows = max(shape.height / (bands_per_core * core_count), min_band_cells / shape.width)
   Cuts {
@@ -46,6 +48,9 @@ pub fn Cuts.new(shape: Shape, core_count: Int) -> Cuts {
 
 // Returns the time that each level took to pool, added up over the cores.
 pub fn write_pyramid(source: RasterFile, out: Draft, cuts: Cuts) -> List<LevelTime> {
+  // The bands' last rows come through the crew, where no proof follows their counts.
+  proved require cuts.band_levels >= layout.last_narrow_level
+
   places = layout.places(source.shape)
   out.reserve(layout.end_of(places))
   out.write_at(0, layout.pyramid_header(source.shape))
@@ -74,15 +79,20 @@ pub fn write_pyramid(source: RasterFile, out: Draft, cuts: Cuts) -> List<LevelTi
 }
 
 fn write_band(source: RasterFile, index: Size, places: [Place], cuts: Cuts, out: Draft) -> Outcome {
+  proved require layout.are_above(places, source.shape)
+
   var top = index << places.size
   bottom = min((index + 1) << places.size, source.shape.height)
   var cascade = Cascade(places, top, cuts.block_size), buffer = List<u8>()
   loop {
+    invariant cascade.first_place() == places[0]
+
     shape = Shape { width: source.shape.width, height: min(2 * cuts.strip_pairs, bottom - top) }
     size = level.size_of(shape, :implied)
     buffer.grow_to(size, 0)
     source.read_from_row(top, edit buffer[..size])
     strip = Level { shape, kind: :implied, bytes: buffer[..size] }
+    proof counts.a_raster_can_be_halved(strip)
     top += shape.height
     if top == bottom { return cascade.finish(strip, out) }
     cascade.add(strip, out)

@@ -2,6 +2,7 @@
 import extra/timing
 import ./layout
 import ./level { Level }
+import ./proofs/counts { can_halve }
 import ./raster_file { RasterFile }
 import ./report { LevelTime }
 import ./shape { Shape }
@@ -11,11 +12,17 @@ const sample_levels = 4
 const sample_cells = 1 << 18
 const max_sample_width = 1 << 17
 
+// A few rows of level `number`.
+type Sample { number: Size, shape: Shape, bytes: List<u8> }
+  where bytes.size == level.size_of(shape, layout.counts_of(number))
+  claim can_halve(Level { shape: @shape, kind: layout.counts_of(@number), bytes: @bytes }, @number)
+
 pub fn level_times(source: RasterFile) -> List<LevelTime> {
   shape = sample_shape(source.shape)
-  var sample = List.filled(level.size_of(shape, :implied), u8(0))
-  source.read_from_row(0, edit sample)
-  scaled(source.shape.coarser(), nanos_per_parent(shape, sample))
+  var bytes = List.filled(level.size_of(shape, :implied), u8(0))
+  source.read_from_row(0, edit bytes)
+  proof counts.a_raster_can_be_halved(Level { shape, kind: :implied, bytes })
+  scaled(source.shape.coarser(), nanos_per_parent(Sample { number: 0, shape, bytes }))
 }
 
 // A sample is timed many times over, so a very wide strip would take longer than the build.
@@ -24,23 +31,33 @@ fn sample_shape(raster: Shape) -> Shape {
   Shape { width: min(raster.width, max_sample_width), height: min(height, raster.height) }
 }
 
+fn Sample.level(self) -> Level {
+  Level { shape: @shape, kind: layout.counts_of(@number), bytes: @bytes }
+}
+
+fn Sample.halved(self) -> Sample {
+  (number, shape) = (@number + 1, @shape.halved())
+  kind = layout.counts_of(number)
+  bytes = @level().halved(kind)
+  proof counts.parents_can_be_halved(@level(), Level { shape, kind, bytes }, @number)
+  Sample { number, shape, bytes }
+}
+
 // Measures the first few levels above a sample.
-fn nanos_per_parent(take shape: Shape, take bytes: List<u8>) -> List<F64> {
+fn nanos_per_parent(take sample: Sample) -> List<F64> {
   var costs = List<F64>()
   for number in 1..=sample_levels {
-    children = Level { shape, kind: layout.counts_of(number - 1), bytes }
-    kind = layout.counts_of(number)
-    var parents = children.halved(kind)
-    inputs = timing.inputs([kind])
+    inputs = timing.inputs([copy sample])
+    sample = sample.halved()
+    var parents = copy sample.bytes
     measured = timing.run(options, (edit bench) => {
-      bench.time("level {number}", inputs, input => {
-        children.halve(input, edit parents)
+      bench.time("level {number}", inputs, children => {
+        children.level().halve(layout.counts_of(children.number + 1), edit parents)
         parents[0]
       })
     })
 
-    (shape, bytes) = (shape.halved(), parents)
-    costs.push(measured.cases[0].median() / F64(shape.width * shape.height))
+    costs.push(measured.cases[0].median() / F64(sample.shape.width * sample.shape.height))
   }
 
   costs

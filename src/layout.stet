@@ -10,7 +10,7 @@ const pyramid_magic = "NDP1"
 
 // Counts are at most 4^3 up to this level, so they're stored in one byte. The levels above it have
 // 1/64 of the pyramid's cells, so eight bytes there cost little, and never overflow.
-const last_narrow_level = 3
+pub const last_narrow_level = 3
 
 pub type BadRaster = not_a_raster | no_cells | wrong_size(shape: Shape, file_size: Size)
 
@@ -75,8 +75,27 @@ pub data Place { number: Int, shape: Shape, start: Size }
 pub fn Place.row_size(self) -> Size { level.row_size(@shape.width, counts_of(@number)) }
 pub fn Place.row_start(self, y: Size) -> Size { @start + y * @row_size() }
 
+// Whether `next` is the place of the next coarser level.
+pub spec fn Place.is_below(self, next: Place) -> Bool {
+  next.number == @number + 1 and @shape.halves_to(next.shape)
+}
+
+pub spec fn are_stacked(levels: [Place]) -> Bool {
+  (every place in levels { place.number >= 1 })
+    and every i in 1..levels.size { levels[i - 1].is_below(levels[i]) }
+}
+
+// Whether these are the first levels above a raster of this shape.
+pub spec fn are_above(levels: [Place], original: Shape) -> Bool {
+  are_stacked(levels)
+    and (every i, place in levels { place.number == i + 1 })
+    and (levels.size == 0 or original.halves_to(levels[0].shape))
+}
+
 // Returns the place of each level above a raster of this shape, finest first.
 pub fn places(original: Shape) -> List<Place> {
+  claim are_above(result, original)
+
   var found = List<Place>()
   for index, shape in original.coarser() {
     found.push(Place { number: index + 1, shape, start: end_of(found) + header_size })

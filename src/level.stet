@@ -13,7 +13,7 @@ pub fn row_size(width: Side, kind: Counts) -> Size { width * (2 + kind.size) }
 pub fn size_of(shape: Shape, kind: Counts) -> Size { shape.height * row_size(shape.width, kind) }
 
 // Returns an empty row below the level's last.
-fn Level.row(self, y: Size) -> Row {
+pub fn Level.row(self, y: Size) -> Row {
   if y >= @shape.height { return Row { kind: @kind, means: [], counts: [] } }
   bytes = @bytes.chunk(y, row_size(@shape.width, @kind))
   Row { kind: @kind, means: bytes[..2 * @shape.width], counts: bytes[2 * @shape.width..] }
@@ -22,6 +22,11 @@ fn Level.row(self, y: Size) -> Row {
 // Returns a hole beyond the level's edges.
 pub spec fn Level.cell(self, x: Int, y: Int) -> Cell {
   if 0 <= x < @shape.width and 0 <= y < @shape.height { @row(y).cell(x) } else { hole }
+}
+
+// Whether each cell is sound, and covers no more than `most` real cells.
+pub spec fn Level.is_sound_up_to(self, most: Int) -> Bool {
+  every y in 0..@shape.height { @row(y).is_sound_up_to(most) }
 }
 
 // The children of the parent at (x, y).
@@ -54,6 +59,8 @@ spec fn Level.halves_exactly_to(self, next: Level) -> Bool {
 // Fills `out` with the next coarser level, whose counts are of this kind.
 pub fn Level.halve(self, kind: Counts, edit out: [u8]) {
   require kind != :implied, out.size == size_of(@shape.halved(), kind)
+  proved require kind is :wide or @is_sound_up_to(63)
+  claim never panics
   claim @halves_to(Level { shape: @shape.halved(), kind, bytes: out })
   tested claim @halves_exactly_to(Level { shape: @shape.halved(), kind, bytes: out })
 
@@ -82,6 +89,7 @@ spec fn Level.has_parents(self, y: Size, parents: Row) -> Bool {
 // Returns the bytes of the next coarser level.
 pub fn Level.halved(self, kind: Counts) -> List<u8> {
   require kind != :implied
+  proved require kind is :wide or @is_sound_up_to(63)
   claim result.size == size_of(@shape.halved(), kind)
   claim @halves_to(Level { shape: @shape.halved(), kind, bytes: result })
 

@@ -22,8 +22,12 @@ const detour = 64
 
 pub fn pool_rows(upper: Row, lower: Row, kind: Counts, edit means: [u8], edit counts: [u8]) {
   require fits_parents(upper, kind, means.size, counts.size)
+  proved require rows.counts_fit(upper, lower, kind)
+  claim never panics
   claim are_pooled(upper, lower, Row { kind, means, counts }, means.size / 2)
-  tested claim same as rows.plain_pool_rows
+  tested claim every x in 0..means.size / 2 {
+    Row { kind, means, counts }.cell(x) == rows.parent_at(upper, lower, x)
+  }
 
   is_pair = lower.kind == upper.kind and lower.width() == upper.width()
   if not is_pair or upper.width() < span or upper.kind is :wide or kind is :wide {

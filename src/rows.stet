@@ -30,6 +30,11 @@ pub fn Row.cell(self, x: Int) -> Cell {
   if 0 <= x < @width() { @at(x, @kind) } else { hole }
 }
 
+// Whether each cell is sound, and covers no more than `most` real cells.
+pub spec fn Row.is_sound_up_to(self, most: Int) -> Bool {
+  every x in 0..@width() { @cell(x).is_sound() and @cell(x).coverage <= most }
+}
+
 pub inline fn Row.columns(self, left: Size, right: Size) -> Row {
   require left <= right <= @width()
 
@@ -94,6 +99,11 @@ pub spec fn are_pooled(upper: Row, lower: Row, parents: Row, count: Int) -> Bool
   every x in 0..count { block_at(upper, lower, x).pools_to(parents.cell(x)) }
 }
 
+// Whether every parent's count can be stored as this kind.
+pub spec fn counts_fit(upper: Row, lower: Row, kind: Counts) -> Bool {
+  kind is :wide or (upper.is_sound_up_to(63) and lower.is_sound_up_to(63))
+}
+
 // Whether buffers of these sizes are right for the parents of a row.
 pub inline fn fits_parents(upper: Row, kind: Counts, means_size: Size, counts_size: Size) -> Bool {
   kind != :implied
@@ -104,6 +114,8 @@ pub inline fn fits_parents(upper: Row, kind: Counts, means_size: Size, counts_si
 // `lower` is empty at the bottom of a level whose height is odd.
 pub fn plain_pool_rows(upper: Row, lower: Row, kind: Counts, edit means: [u8], edit counts: [u8]) {
   require fits_parents(upper, kind, means.size, counts.size)
+  proved require counts_fit(upper, lower, kind)
+  claim never panics
   claim every x in 0..means.size / 2 {
     Row { kind, means, counts }.cell(x) == parent_at(upper, lower, x)
   }
@@ -118,6 +130,8 @@ pub fn plain_pool_rows(upper: Row, lower: Row, kind: Counts, edit means: [u8], e
 // Has a vector loop for each pair of kinds that a pyramid has.
 pub simd fn pool_rows(upper: Row, lower: Row, kind: Counts, edit means: [u8], edit counts: [u8]) {
   require fits_parents(upper, kind, means.size, counts.size)
+  proved require counts_fit(upper, lower, kind)
+  claim never panics
   claim same as plain_pool_rows
   claim are_pooled(upper, lower, Row { kind, means, counts }, means.size / 2)
 
@@ -140,6 +154,8 @@ inline fn pool_pairs(
   from: Counts,
 ) {
   require fits_parents(upper, kind, means.size, counts.size)
+  proved require counts_fit(upper, lower, kind)
+  claim never panics
   claim same as plain_pool_rows
   claim every x in 0..means.size / 2 {
     Row { kind, means, counts }.cell(x) == parent_at(upper, lower, x)
