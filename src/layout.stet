@@ -55,14 +55,24 @@ spec fn is_raster(start: [u8], file_size: Int) -> Bool {
 }
 
 pub fn pyramid_header(original: Shape) -> List<u8> {
+  claim result.size == 12 and result[..4] == "NDP1".bytes
+  claim result.load_le32(4) == original.width and result.load_le32(8) == original.height
+
   concat([pyramid_magic, u32(original.width).le_bytes(), u32(original.height).le_bytes()])
 }
 
 // The first level above the original raster is number 1.
 pub fn level_header(number: Int, shape: Shape) -> List<u8> {
-  [shape.width, shape.height, counts_of(number).size].flat_map(
-    field => copy u32(field).le_bytes()[..]
-  )
+  claim result.size == 12
+  claim result.load_le32(0) == shape.width and result.load_le32(4) == shape.height
+  claim if number >= 1 { result.load_le32(8) == count_size(number) }
+
+  (width, height, size) = (u32(shape.width), u32(shape.height), u32(counts_of(number).size))
+  concat([width.le_bytes(), height.le_bytes(), size.le_bytes()])
+}
+
+spec fn count_size(number: Int) -> Int {
+  if number <= 3 { 1 } else { 8 }
 }
 
 pub fn counts_of(number: Int) -> Counts {
@@ -73,7 +83,29 @@ pub fn counts_of(number: Int) -> Counts {
 pub data Place { number: Int, shape: Shape, start: Size }
 
 pub fn Place.row_size(self) -> Size { level.row_size(@shape.width, counts_of(@number)) }
-pub fn Place.row_start(self, y: Size) -> Size { @start + y * @row_size() }
+
+pub fn Place.row_start(self, y: Size) -> Size {
+  claim if @number >= 1 { result == @offset_of(y) }
+
+  @start + y * @row_size()
+}
+
+// Where README.md puts row y, and where the level ends.
+pub spec fn Place.offset_of(self, y: Int) -> Int {
+  @start + y * (@shape.width * (2 + count_size(@number)))
+}
+
+pub spec fn Place.end(self) -> Int { @offset_of(@shape.height) }
+
+// Whether each level's header comes straight after what's before it.
+pub spec fn are_packed(levels: [Place]) -> Bool {
+  every i in 0..levels.size { levels[i].start == size_with(levels[..i]) + 12 }
+}
+
+// The size of a file that ends with these levels.
+pub spec fn size_with(levels: [Place]) -> Int {
+  if levels.size == 0 { 12 } else { levels[levels.size - 1].end() }
+}
 
 // Whether `next` is the place of the next coarser level.
 pub spec fn Place.is_below(self, next: Place) -> Bool {
@@ -94,7 +126,8 @@ pub spec fn are_above(levels: [Place], original: Shape) -> Bool {
 
 // Returns the place of each level above a raster of this shape, finest first.
 pub fn places(original: Shape) -> List<Place> {
-  claim are_above(result, original)
+  claim are_above(result, original) and are_packed(result)
+  claim result.map(place => place.shape) == original.coarser()
 
   var found = List<Place>()
   for index, shape in original.coarser() {
@@ -106,6 +139,8 @@ pub fn places(original: Shape) -> List<Place> {
 
 // Returns the size of a file that has these levels.
 pub fn end_of(levels: [Place]) -> Size {
+  claim if are_stacked(levels) { result == size_with(levels) }
+
   last = levels.last() else return header_size
   last.row_start(last.shape.height)
 }

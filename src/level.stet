@@ -24,6 +24,20 @@ pub spec fn Level.cell(self, x: Int, y: Int) -> Cell {
   if 0 <= x < @shape.width and 0 <= y < @shape.height { @row(y).cell(x) } else { hole }
 }
 
+// The cells that the claims speak of are where README.md says.
+pub proof fn cells_are_in_place(level: Level, x: Int, y: Int) {
+  require 0 <= x < level.shape.width, 0 <= y < level.shape.height
+
+  spec (width, cell) = (level.shape.width, level.cell(x, y))
+  claim match level.kind {
+    :implied => cell.mean.bits() == level.bytes.load_le16(2 * width * y + 2 * x)
+    :narrow => cell.mean.bits() == level.bytes.load_le16(3 * width * y + 2 * x)
+      and cell.coverage == level.bytes[3 * width * y + 2 * width + x]
+    :wide => cell.mean.bits() == level.bytes.load_le16(10 * width * y + 2 * x)
+      and u64.wrap(cell.coverage) == level.bytes.load_le64(10 * width * y + 2 * width + 8 * x)
+  }
+}
+
 // Whether each cell is sound, and covers no more than `most` real cells.
 pub spec fn Level.is_sound_up_to(self, most: Int) -> Bool {
   every y in 0..@shape.height { @row(y).is_sound_up_to(most) }
