@@ -83,9 +83,9 @@ fn write_band(source: RasterFile, index: Size, places: [Place], cuts: Cuts, out:
 
   var top = index << places.size
   bottom = min((index + 1) << places.size, source.shape.height)
-  var cascade = Cascade(places, top, cuts.block_size), buffer = List<u8>()
+  var cascade = Cascade(places, index, cuts.block_size), buffer = List<u8>()
   loop {
-    invariant cascade.first_place() == places[0]
+    invariant cascade.places() == places
 
     shape = Shape { width: source.shape.width, height: min(2 * cuts.strip_pairs, bottom - top) }
     size = level.size_of(shape, :implied)

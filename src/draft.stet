@@ -4,6 +4,7 @@ import file_changes { SaveOptions }
 import file_details
 import io
 import system { FileId }
+import ./proofs/tiling { in_range }
 
 pub type Draft { file: FileId, path: Path }
 
@@ -48,7 +49,16 @@ pub fn Draft.reserve(self, size: Size) {
   }
 }
 
+// How many of a function's writes so far have covered the byte at this offset.
+pub spec fn times_written(offset: Int) -> Int {
+  Disk.write_at.calls.count(call => call.args.at <= offset < call.args.at + call.args.data.size)
+}
+
 pub fn Draft.write_at(self, at: Size, bytes: [u8]) {
+  claim every offset: Int {
+    times_written(offset) == in_range(at, at + bytes.size, offset)
+  }
+
   if Disk.write_at(@file, at, bytes) is :failed(reason) { fail io.error(@path, reason) }
 }
 

@@ -29,3 +29,34 @@ pub proof fn places_tile_the_file(places: [Place], offset: Int) {
     places_tile_the_file(finer, offset)
   }
 }
+
+// How many rows there are above these, after this many halvings.
+pub spec fn rows_above(rows: Int, halvings: Int) -> Int {
+  decreases halvings
+
+  if halvings <= 0 { rows } else { (rows_above(rows, halvings - 1) + 1) / 2 }
+}
+
+// The offset in each place that's reached once the first `rows` rows beneath them all are pooled.
+pub spec fn offsets_after(places: [Place], rows: Int) -> [Int] {
+  opaque
+
+  claim result.size == places.size
+  claim every i in 0..places.size { result[i] == places[i].offset_of(rows_above(rows, i + 1)) }
+
+  range_list(0, places.size).map(i => places[i].offset_of(rows_above(rows, i + 1)))
+}
+
+// The ranges from each of some offsets to a later one. Those that hold a byte have begun by then,
+// and not ended.
+pub spec fn in_ranges(starts: [Int], ends: [Int], offset: Int) -> Int {
+  starts.count(start => start <= offset) - ends.count(end => end <= offset)
+}
+
+pub proof fn whole_blocks_halve(rows: Int, levels: Int, halvings: Int) {
+  require rows >= 0, 0 <= halvings <= levels
+  decreases halvings
+  claim rows_above(rows << levels, halvings) == rows << (levels - halvings)
+
+  if halvings > 0 { whole_blocks_halve(rows, levels, halvings - 1) }
+}
