@@ -5,10 +5,11 @@
 // are small, so they're put together and halved the rest of the way.
 import ./cascade { BlockSize, Cascade, Outcome }
 import ./crew
-import ./draft { Draft }
+import ./draft { Draft, times_written }
 import ./layout { Place }
 import ./level { Level }
 import ./proofs/counts
+import ./proofs/tiling { in_ranges, offsets_after }
 import ./raster_file { RasterFile }
 import ./report { LevelTime }
 import ./shape { Shape }
@@ -51,13 +52,31 @@ pub fn write_pyramid(source: RasterFile, out: Draft, cuts: Cuts) -> List<LevelTi
   // The bands' last rows come through the crew, where no proof follows their counts.
   proved require cuts.band_levels >= layout.last_narrow_level
 
-  places = layout.places(source.shape)
-  out.reserve(layout.end_of(places))
-  out.write_at(0, layout.pyramid_header(source.shape))
-  for place in places {
-    out.write_at(place.start - layout.header_size, layout.level_header(place.number, place.shape))
+  spec all = layout.places(source.shape)
+  spec banded = all[..min(cuts.band_levels, all.size)]
+
+  // The headers, the bands and the top are written once each, as `tiling.each_byte_is_written_once`
+  // has them. The headers come first, and only once there's room for the whole file.
+  claim never uses Disk.write_at except [write_headers, write_band, write_top]
+  claim before write_headers(_, given, _) {
+    given == all and Draft.reserve(size: layout.size_with(all)) returned _
   }
 
+  claim before crew.run(count, _, _) {
+    write_headers returned _ and banded.size > 0 and count == banded[banded.size - 1].shape.height
+  }
+
+  claim before write_band(_, _, given, _, _) { given == banded }
+  claim before write_top(_, given, _, _) { crew.run returned _ and given == all[banded.size..] }
+  claim if succeeds {
+    write_headers.calls.size == 1
+      and crew.run.calls.size == min(banded.size, 1)
+      and write_top.calls.size == min(all.size - banded.size, 1)
+  }
+
+  places = layout.places(source.shape)
+  out.reserve(layout.end_of(places))
+  write_headers(source.shape, places, out)
   if places.is_empty() { return [] }
   depth = min(cuts.band_levels, places.size)
   bands = crew.run(places[depth - 1].shape.height, out, index => {
@@ -72,20 +91,65 @@ pub fn write_pyramid(source: RasterFile, out: Draft, cuts: Cuts) -> List<LevelTi
   if depth < places.size {
     bytes = bands.flat_map(band => band.coarsest)
     joined = Level { shape: places[depth - 1].shape, kind: layout.counts_of(depth), bytes }
-    times.append(Cascade(places[depth..], 0, cuts.block_size).finish(joined, out).times)
+    times.append(write_top(joined, places[depth..], cuts, out).times)
   }
 
   List.filled_by(places.size, index => LevelTime { shape: places[index].shape, time: times[index] })
 }
 
+fn write_headers(raster: Shape, places: [Place], out: Draft) {
+  claim if succeeds {
+    every offset: Int { times_written(offset) == tiling.in_headers(places, offset) }
+  }
+
+  out.write_at(0, layout.pyramid_header(raster))
+  for index, place in places {
+    invariant every offset: Int {
+      times_written(offset) == tiling.in_headers(places[..index], offset)
+    }
+
+    out.write_at(place.start - layout.header_size, layout.level_header(place.number, place.shape))
+  }
+}
+
+// Writes the levels above the bands' last rows.
+fn write_top(joined: Level, places: [Place], cuts: Cuts, out: Draft) -> Outcome {
+  proved require places.size > 0 and layout.are_stacked(places)
+  proved require joined.shape.halves_to(places[0].shape)
+    and counts.can_halve(joined, places[0].number - 1)
+  claim if succeeds {
+    every offset: Int { times_written(offset) == tiling.in_rows(places, offset) }
+  }
+
+  prove every offset: Int {
+    in_ranges(offsets_after(places, 0), offsets_after(places, joined.shape.height), offset)
+      == tiling.in_rows(places, offset)
+  } by {
+    tiling.one_run_covers_the_rows(places, joined.shape.height, offset)
+  }
+
+  Cascade(places, 0, cuts.block_size).finish(joined, out)
+}
+
 fn write_band(source: RasterFile, index: Size, places: [Place], cuts: Cuts, out: Draft) -> Outcome {
   proved require layout.are_above(places, source.shape)
+  claim if succeeds {
+    every offset: Int {
+      times_written(offset) == tiling.in_band(places, source.shape.height, index, offset)
+    }
+  }
 
   var top = index << places.size
   bottom = min((index + 1) << places.size, source.shape.height)
   var cascade = Cascade(places, index, cuts.block_size), buffer = List<u8>()
   loop {
     invariant cascade.places() == places
+      and cascade.rows_taken() == top
+      and top >= index << places.size
+    invariant every offset: Int {
+      times_written(offset)
+        == in_ranges(offsets_after(places, index << places.size), cascade.offsets(), offset)
+    }
 
     shape = Shape { width: source.shape.width, height: min(2 * cuts.strip_pairs, bottom - top) }
     size = level.size_of(shape, :implied)

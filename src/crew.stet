@@ -18,6 +18,13 @@ type Jobs { count: Size, started: Size = 0, finished: List<(Size, Outcome)> = []
 locked port Board = Jobs { start_next, finish, are_finished, take_outcomes }
 
 fn Jobs.start_next(edit self) -> Size? {
+  // Each job is handed out once.
+  claim if result is some(job) {
+    job == old @started and job < @count and @started == job + 1
+  } else {
+    @started >= @count
+  }
+
   if @started >= @count { return none }
   @started += 1
   @started - 1
@@ -27,10 +34,16 @@ fn Jobs.finish(edit self, job: Size, take outcome: Outcome) { @finished.push((jo
 
 fn Jobs.are_finished(self) -> Bool { @finished.size == @count }
 
+// No proof follows the jobs across the cores, and a skipped one would leave zeros in the draft.
 fn Jobs.take_outcomes(edit self) -> List<Outcome> {
   @finished.sort_by(((job, _)) => job)
   var outcomes = List<Outcome>()
-  for (_, outcome) in take replace(edit @finished, []) { outcomes.push(outcome) }
+  for (job, outcome) in take replace(edit @finished, []) {
+    if job != outcomes.size { panic("a job was skipped or repeated") }
+    outcomes.push(outcome)
+  }
+
+  if outcomes.size != @count { panic("a job was skipped or repeated") }
   outcomes
 }
 
