@@ -19,5 +19,6 @@
 - A mean is the one that 64-bit floats give, rounded to the nearest half float, with ties to even.
 - A 1 by 1 raster has no coarser levels, so its pyramid is only a header. A side of 0 is refused.
 - Both files have to be regular files, and not pipes. An existing pyramid is replaced.
-- A build sets the whole pyramid's space aside first, so a disk that's too full fails it at once.
+- A build sets the whole pyramid's space aside first, so a disk that's too full fails it at once. On a
+  file system that can't set space aside, the build fails when the disk fills.
 - A build fails if the raster's size or modification time changes while it's read.

@@ -1,6 +1,7 @@
 import io
 import sim
 import system { FakeDisk }
+import tasks
 import ./draft
 import ./model { Grid, Sample }
 import ./raster_file
@@ -43,12 +44,72 @@ test "a large raster has a few bands for each core, and a small one has just one
   expect Cuts(Shape { width: 1, height: 0xffff_ffff }, 1).band_levels == 27
 }
 
-test "whatever fails while several bands are built, the output is the old one or the new one" {
+const three_bands = Cuts { band_levels: 4, strip_pairs: 4, block_size: 32 }
+
+// Saves a raster of 40 rows, and an earlier output.
+fn save_tall_grid() -> Grid {
   grid = Sample { width: 3, height: 40, holes: 30, readings: :temperatures, seed: 5 }.grid()
   io.save("raster", grid.raster_file())
   io.save("pyramid", "earlier")
+  grid
+}
+
+fn expect_no_new_output() {
+  expect Fs.files["pyramid"] == "earlier".bytes
+  expect Fs.files.keys().sorted() == ["pyramid", "raster"]
+}
+
+test "a disk that's too full fails the build before a cell is read or a byte is written" {
+  Fs.free_bytes = save_tall_grid().pyramid_file().size - 1
+  writes = Disk.write_at.calls.size
+  expect build_with(three_bands) fails io.Error { path: "pyramid", reason: :full, .. }
+  expect Disk.write_at.calls.size == writes
+  expect Disk.read_at.calls.all(call => call.args.at < layout.header_size)
+  expect_no_new_output()
+}
+
+test "where space can't be set aside, a build only fails once the disk fills" {
+  pyramid = save_tall_grid().pyramid_file()
+  refusal = each(system.FsError.unsupported, system.FsError.invalid)
+  Fs.free_bytes = pyramid.size / 2
+  Disk.reserve.answer_next(:failed(refusal))
+  expect build_with(three_bands) fails io.Error { path: "pyramid", reason: :full, .. }
+  expect_no_new_output()
+
+  Fs.free_bytes = pyramid.size
+  Disk.reserve.answer_next(:failed(refusal))
+  build_with(three_bands)
+  expect Fs.files["pyramid"] == pyramid
+}
+
+type Change = rewritten | longer | shorter | longer_at_the_same_time
+
+fn change_raster(change: Change) {
+  if change is not :longer_at_the_same_time { _ = tasks.sleep(1ms) }
+  raster = io.open_to_write("raster")
+  match change {
+    :rewritten => raster.write_at(20, [0, 0])
+    :longer | :longer_at_the_same_time => raster.add([0, 0])
+    :shorter => raster.resize(raster.size() - 2)
+  }
+}
+
+test "a raster that changes before or after its bands are read fails the build" {
+  (change, is_before) = (each(Change.all), each(true, false))
+  _ = save_tall_grid()
+  expect draft.save("pyramid", out => raster_file.with_open("raster", source => {
+    if is_before { change_raster(change) }
+    _ = write_pyramid(source, out, three_bands)
+    if not is_before { change_raster(change) }
+  })) fails io.Error { path: "raster", reason: :changed, .. }
+
+  expect_no_new_output()
+}
+
+test "whatever fails while several bands are built, the output is the old one or the new one" {
+  grid = save_tall_grid()
   simulate(() => sim.with_crashes(() => {
-    build_with(Cuts { band_levels: 4, strip_pairs: 4, block_size: 32 }) catch _ { return }
+    build_with(three_bands) catch _ { return }
     expect Fs.files["pyramid"] == grid.pyramid_file()
   }))
 

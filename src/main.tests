@@ -1,7 +1,7 @@
 // These tests run the real main on a simulated machine.
 import server/scenarios {
   CommandResult, check_all_or_nothing, check_concurrent, read_file, read_file_bytes, run_command,
-  write_file,
+  main_host, start_command, wait, write_file,
 }
 import ./model { Grid, Sample }
 
@@ -96,6 +96,33 @@ test "a raster is never overwritten by its pyramid" with scenarios {
     expect run_command("build sea ./sea")
       == refusal(2, "the pyramid would overwrite its own raster")
     expect read_file_bytes("sea") == sample_grid(5, 3).raster_file()
+  })
+}
+
+test "a raster that changes while it's read fails the build" with scenarios {
+  with_tool(() => {
+    land = sample_grid(20, 35).raster_file()
+    changed = each(land.reversed(), concat([land, [0]]), copy land[..100])
+    build = start_command("build land out")
+    wait(2ms)
+    main_host().edit_disk(disk => disk.write_file("land", changed))
+    expect build.wait_for_exit(1s) == 1
+    expect build.stderr() == "pyramid: land: it has changed since it was read\n"
+    expect read_file("out") == "earlier"
+  })
+}
+
+test "a disk that's one byte too full is refused, and one that has just enough isn't"
+    with scenarios {
+  with_tool(() => {
+    pyramid = sample_grid(20, 35).pyramid_file()
+    main_host().edit_disk(disk => { disk.free_bytes = pyramid.size - 1 })
+    expect run_command("build land out") == refusal(1, "out: the disk is full")
+    expect read_file("out") == "earlier"
+
+    main_host().edit_disk(disk => { disk.free_bytes = pyramid.size })
+    expect run_command("build land out").exit_code == 0
+    expect read_file_bytes("out") == pyramid
   })
 }
 
