@@ -1,3 +1,4 @@
+import clock { FakeClock }
 import io
 import sim
 import system { FakeDisk }
@@ -5,6 +6,7 @@ import tasks
 import ./draft
 import ./model { Grid, Sample }
 import ./raster_file
+import ./slowing_clock { SlowingClock }
 
 with Fs, Disk, FileInfo, FileControl = FakeDisk.new()
 
@@ -115,4 +117,31 @@ test "whatever fails while several bands are built, the output is the old one or
 
   Disk.restart(Sim.below(9))
   expect Fs.files["pyramid"] == "earlier".bytes or Fs.files["pyramid"] == grid.pyramid_file()
+}
+
+// Returns each level's time in milliseconds.
+fn times_of(width: model.SmallSide, height: model.SmallSide, cuts: Cuts) -> List<Int> {
+  io.save(
+    "raster",
+    Sample { width, height, holes: 30, readings: :temperatures, seed: 5 }.grid().raster_file(),
+  )
+  times = draft.save("pyramid", out => {
+    raster_file.with_open("raster", source => write_pyramid(source, out, cuts))
+  })
+
+  expect times.map(level => level.shape) == Shape { width, height }.coarser()
+  times.map(level => level.time.ms())
+}
+
+// Each reading is a millisecond after the last, and a strip of two rows is pooled a row at a time.
+test "a level's time adds up over its strips and bands" with Clock = FakeClock { step: 1 } {
+  expect times_of(3, 40, Cuts { band_levels: 6, strip_pairs: 1, block_size: 32 })
+    == [20, 10, 5, 3, 2, 1]
+  expect times_of(3, 40, Cuts { band_levels: 4, strip_pairs: 1, block_size: 32 })
+    == [20, 10, 5, 3, 1, 1]
+}
+
+test "the levels above the bands have their own times" with Clock = SlowingClock() {
+  expect times_of(60, 8, Cuts { band_levels: 3, strip_pairs: 4, block_size: 32 })
+    == [1, 3, 5, 7, 9, 11]
 }

@@ -4,6 +4,7 @@ import server/scenarios {
   main_host, start_command, wait, write_file,
 }
 import ./model { Grid, Sample }
+import ./slowing_clock { SlowingClock }
 
 fn sample_grid(width: model.SmallSide, height: model.SmallSide) -> Grid {
   Sample { width, height, holes: 30, readings: :temperatures, seed: 7 }.grid()
@@ -45,6 +46,26 @@ test "a build reports each level's time" with scenarios {
   with_tool(() => {
     expect run_command("build land out")
       == CommandResult { stdout: "{land_table}\nbuilt in 14.000 ms, with reading and writing\n" }
+  })
+}
+
+fn slowing_main() -> u8 {
+  with Clock = SlowingClock() { main() }
+}
+
+test "each time is printed beside its own level" with scenarios {
+  land = sample_grid(20, 35).raster_file()
+  scenarios.run(slowing_main, autostart: false, files: [("land", land)], () => {
+    expect run_command("build land out").stdout.lines() == [
+      "level      width     height      core time",
+      "    1         10         18       2.000 ms",
+      "    2          5          9       4.000 ms",
+      "    3          3          5       6.000 ms",
+      "    4          2          3       8.000 ms",
+      "    5          1          2      10.000 ms",
+      "    6          1          1      12.000 ms",
+      "built in 91.000 ms, with reading and writing",
+    ]
   })
 }
 
