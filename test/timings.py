@@ -1,0 +1,62 @@
+#!/usr/bin/env python3
+# Checks on real cores that a build's times are believable, and that an estimate comes near them.
+#
+# Other work on the machine only ever adds to a time, so each figure is the least that's been seen,
+# and the commands are run again for as long as the figures disagree, up to a limit.
+import math
+import os
+import random
+import resource
+import subprocess
+import sys
+import time
+
+from model import write_raster
+
+FACTOR = 3
+TRIES = 30
+LEVELS = 4  # the ones that an estimate measures
+
+
+def run(*arguments):
+    """Returns the first levels' times, the total, and the processor time that the program used."""
+    before = resource.getrusage(resource.RUSAGE_CHILDREN)
+    output = subprocess.check_output([os.environ["PROGRAM"], *arguments], text=True)
+    after = resource.getrusage(resource.RUSAGE_CHILDREN)
+    times = [float(line.split()[3]) for line in output.splitlines()[1:-1]]
+    return times[:LEVELS] + [sum(times), 1000 * (after.ru_utime - before.ru_utime)]
+
+
+def are_near(a, b):
+    return 0 < a <= FACTOR * b and 0 < b <= FACTOR * a
+
+
+def problems(built, estimated):
+    *levels, total, processor = built
+    if not levels[0] > levels[1] > levels[2] > 0:
+        yield "a finer level has to take longer"
+    if not are_near(total, processor):
+        yield "pooling has to be most of the processor's work"
+    if not all(map(are_near, built[:-1], estimated)):
+        yield f"the estimate has to be within a factor of {FACTOR}"
+
+
+def check(width, height):
+    rng = random.Random(1)
+    cells = [(math.nan, 0) if rng.random() < 0.4 else (rng.uniform(5, 30), 1) for _ in range(width + 7)]
+    write_raster("raster", [cells[y : y + width] for y in range(7)], [y % 7 for y in range(height)])
+
+    built = estimated = [math.inf] * (LEVELS + 2)
+    for _ in range(TRIES):
+        built = list(map(min, built, run("build", "raster", "pyramid")))
+        estimated = list(map(min, estimated, run("estimate", "raster")))
+        found = list(problems(built, estimated))
+        if not found:
+            return
+        time.sleep(0.5)
+
+    sys.exit(f"{width} x {height}: {found}\nbuilt: {built}\nestimated: {estimated}")
+
+
+check(12_001, 10_001)
+check(1, 3_000_001)
