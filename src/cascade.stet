@@ -49,8 +49,6 @@ pub fn Cascade.new(places: [Place], top: Size, block_size: BlockSize) -> Cascade
 
   prove every i in 0..places.size {
     rows_above(top << places.size, i + 1) == top << (places.size - 1 - i)
-  } by {
-    tiling.whole_blocks_halve(top, places.size, i + 1)
   }
 
   Cascade {
@@ -176,12 +174,6 @@ fn pool(edit stages: [Stage], children: Level, is_last: Bool) {
 
   stages[0].add_parents_of(children)
   for index in 1..stages.size {
-    invariant every i in 0..stages.size {
-      stages[i].place == (old stages)[i].place and stages[i].at == (old stages)[i].at
-    }
-
-    invariant stages[0].rows_filled == (old stages)[0].rows_filled + (children.shape.height + 1) / 2
-    invariant every i in 1..index { has_caught_up(stages[i - 1], stages[i], is_last) }
     invariant every i in index..stages.size { is_above(stages[i - 1], stages[i]) }
 
     pass_up(edit stages[index - 1], edit stages[index], is_last)
@@ -227,8 +219,6 @@ fn pass_up(edit finer: Stage, edit coarser: Stage, is_last: Bool) {
   proof {
     rows = finer.buffer[finer.taken..finer.filled]
     counts.rows_split(rows, height, finer.place.shape.width, finer.place.number)
-    prove rows[..end - finer.taken] == children.bytes
-    prove rows[end - finer.taken..] == finer.buffer[end..finer.filled]
     counts.bytes_are_rows(children, finer.place.number)
   }
 
@@ -252,7 +242,6 @@ fn Stage.add_parents_of(edit self, children: Level) {
   children.halve(layout.counts_of(@place.number), edit @buffer[@filled..end])
   proof {
     counts.parents_are_added(children, waiting, @buffer[@filled..end], @place.number)
-    prove @buffer[@taken..end] == waiting + @buffer[@filled..end]
   }
 
   (@filled, @rows_filled) = (end, proof_only(@rows_filled + children.shape.halved().height))
@@ -266,11 +255,9 @@ fn Stage.write_whole_blocks(edit self, out: Draft) {
     @at >= old @at and every offset: Int { times_written(offset) == in_range(old @at, @at, offset) }
   }
 
-  spec waiting = @buffer[@taken..@filled]
   size = @taken - (@at + @taken) % @block_size
   if size <= 0 { return }
   out.write_at(@at, @buffer[..size])
   @buffer.copy_items(size, 0, @filled - size)
   (@at, @taken, @filled) = (@at + size, @taken - size, @filled - size)
-  prove @buffer[@taken..@filled] == waiting
 }

@@ -21,7 +21,6 @@ pub fn level_times(source: RasterFile) -> List<LevelTime> {
   shape = sample_shape(source.shape)
   var bytes = List.filled(level.size_of(shape, :implied), u8(0))
   source.read_from_row(0, edit bytes)
-  proof counts.a_raster_can_be_halved(Level { shape, kind: :implied, bytes })
   scaled(source.shape.coarser(), nanos_per_parent(Sample { number: 0, shape, bytes }))
 }
 

@@ -88,7 +88,6 @@ pub fn Level.halve(self, kind: Counts, edit out: [u8]) {
     edit row = out.chunk(y, row_size(shape.width, kind))
     split = 2 * shape.width
     quick.pool_rows(@row(2 * y), @row(2 * y + 1), kind, edit row[..split], edit row[split..])
-    prove @has_parents(y, Level { shape, kind, bytes: out }.row(y))
     prove every done in 0..y {
       Level { shape, kind, bytes: out }.row(done) == Level { shape, kind, bytes: before }.row(done)
     }

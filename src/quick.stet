@@ -70,7 +70,6 @@ simd fn pool_while_exact(
   var x = start
   if upper.kind is :implied {
     while 4 * (x + lanes) <= upper.means.size {
-      invariant start <= x <= counts.size
       invariant are_pooled(upper, lower, Row { kind: :narrow, means, counts }, x)
 
       (above, below) = (originals(upper, 2 * x), originals(lower, 2 * x))
@@ -80,7 +79,7 @@ simd fn pool_while_exact(
     }
   } else {
     while 4 * (x + lanes) <= upper.means.size {
-      invariant start <= x <= counts.size
+      // This is as in the loop above.
       invariant are_pooled(upper, lower, Row { kind: :narrow, means, counts }, x)
 
       (above, below) = (counted(upper, 2 * x), counted(lower, 2 * x))
@@ -122,11 +121,6 @@ inline fn originals(row: Row, x: Size) -> Children {
   means = means_at(row, x)
   var totals = [F32(0); span], counts = [Count(0); span]
   for k in 0..span {
-    invariant every j in 0..k {
-      counts[j] == (if means[j].is_nan() { 0 } else { 1 })
-        and identical(totals[j], if means[j].is_nan() { 0.0 } else { means[j] })
-    }
-
     totals[k] = if means[k].is_nan() { 0.0 } else { means[k] }
     counts[k] = if means[k].is_nan() { 0 } else { 1 }
   }

@@ -14,11 +14,7 @@ pub proof fn every_level_keeps_the_rules(levels: [Level], number: Int) {
   claim counts_real_cells(levels[number], levels[0], 1 << number)
   claim allows_each(levels[number - 1], levels[number])
 
-  if number == 1 {
-    raster_counts_itself(levels[0])
-  } else {
-    every_level_keeps_the_rules(levels, number - 1)
-  }
+  if number > 1 { every_level_keeps_the_rules(levels, number - 1) }
 
   halving_keeps_the_rules(levels[0], levels[number - 1], levels[number], 1 << (number - 1))
 }
@@ -39,19 +35,6 @@ pub spec fn counts_real_cells(level: Level, raster: Level, span: Int) -> Bool {
         is_counted(level.cell(x, y), real_beneath(raster, x, y, span))
       }
     }
-}
-
-proof fn raster_counts_itself(raster: Level) {
-  require raster.kind is :implied
-  claim counts_real_cells(raster, raster, 1)
-
-  prove every y in 0..raster.shape.height {
-    every x in 0..raster.shape.width {
-      is_counted(raster.cell(x, y), real_beneath(raster, x, y, 1))
-    }
-  } by {
-    original_is_counted(raster, x, y)
-  }
 }
 
 proof fn halving_keeps_the_rules(raster: Level, level: Level, next: Level, span: Int) {
@@ -91,11 +74,6 @@ spec fn real_in_row(raster: Level, left: Int, right: Int, y: Int) -> Int {
 
   if right <= left { return 0 }
   real_in_row(raster, left, right - 1, y) + if raster.cell(right - 1, y).is_nan() { 0 } else { 1 }
-}
-
-proof fn original_is_counted(raster: Level, x: Int, y: Int) {
-  require raster.kind is :implied
-  claim is_counted(raster.cell(x, y), real_beneath(raster, x, y, 1))
 }
 
 proof fn children_add_up(raster: Level, level: Level, span: Int, x: Int, y: Int, parent: Cell) {

@@ -23,7 +23,6 @@ pub proof fn f64_mean_is_right(block: Block) {
     f64_stays_near(block.mean(), block.mean_size())
   } else {
     infinities_decide(block)
-    prove block.mean().is_nan() or block.mean().abs() == F64.infinity()
     rounding.keeps_infinities(block.mean())
   }
 }
@@ -36,6 +35,7 @@ pub proof fn size_is_bounded(block: Block) {
   require has_mean(block)
   claim is_size_of(block.mean(), block.mean_size())
 
+  // No child's share of the sum is large enough to overflow.
   share_is_bounded(block.a)
   share_is_bounded(block.b)
   share_is_bounded(block.c)
@@ -54,8 +54,6 @@ proof fn sizes_add(a: F64, b: F64, c: F64, d: F64, count: F64) {
 
   spec size = (a.abs() + b.abs()) + (c.abs() + d.abs())
   claim is_size_of(((a + b) + (c + d)) / count, size / count)
-
-  prove ((a + b) + (c + d)).abs() <= size * 1.000_1 + 1e-40
 }
 
 proof fn f64_stays_near(mean: F64, size: F64) {
@@ -161,6 +159,7 @@ proof fn mean_is_within(block: Block, low: F32, high: F32) {
   require block.is_sound(), block.coverage() > 0, is_bounded(block, low, high)
   claim F64(low) - 1e-9 <= block.mean() <= F64(high) + 1e-9
 
+  // Each child's share is between what the lowest and the highest would add.
   share_is_within(block.a, low, high)
   share_is_within(block.b, low, high)
   share_is_within(block.c, low, high)

@@ -37,23 +37,6 @@ spec fn nth_row(bytes: [u8], y: Int, size: Int) -> [u8] {
   bytes[y * size..(y + 1) * size]
 }
 
-proof fn row_is_kept(bytes: [u8], height: Int, y: Int, size: Int) {
-  require height >= 0, y >= 0, size > 0, height * size <= bytes.size, (y + 1) * size <= bytes.size
-  claim nth_row(bytes, y, size)
-    == if y < height {
-      nth_row(bytes[..height * size], y, size)
-    } else {
-      nth_row(bytes[height * size..], y - height, size)
-    }
-
-  unfold nth_row(bytes, y, size)
-  if y < height {
-    unfold nth_row(bytes[..height * size], y, size)
-  } else {
-    unfold nth_row(bytes[height * size..], y - height, size)
-  }
-}
-
 spec fn can_halve_row(bytes: [u8], width: Side, number: Int) -> Bool {
   opaque
 
@@ -93,7 +76,7 @@ proof fn parent_is_bounded(children: Level, x: Int, y: Int, parent: Cell, most: 
   child_is_bounded(children, 2 * x, 2 * y, most)
   child_is_bounded(children, 2 * x + 1, 2 * y, most)
   child_is_bounded(children, 2 * x, 2 * y + 1, most)
-  child_is_bounded(children, 2 * x + 1, 2 * y + 1, most)
+  child_is_bounded(children, 2 * x + 1, 2 * y + 1, most)  // and so all four
 }
 
 proof fn child_is_bounded(children: Level, x: Int, y: Int, most: Int) {
@@ -105,15 +88,10 @@ pub proof fn bytes_are_rows(rows: Level, number: Int) {
   require number >= 0, rows.kind == counts_of(number)
   claim can_halve(rows, number) == can_halve_bytes(rows.bytes, rows.shape.width, number)
 
-  unfold can_halve_bytes(rows.bytes, rows.shape.width, number)
   size = row_size(rows.shape.width, rows.kind)
-  prove rows.bytes.size / size == rows.shape.height
   prove every y in 0..rows.shape.height {
     can_halve_row(nth_row(rows.bytes, y, size), rows.shape.width, number)
       == (number >= last_narrow_level or rows.row(y).is_sound_up_to(most_beneath(number)))
-  } by {
-    unfold nth_row(rows.bytes, y, size)
-    unfold can_halve_row(nth_row(rows.bytes, y, size), rows.shape.width, number)
   }
 }
 
@@ -123,8 +101,6 @@ proof fn no_rows(bytes: [u8], width: Side, number: Int) {
   require number >= 0, bytes.size == 0
 
   claim can_halve_bytes(bytes, width, number)
-
-  unfold can_halve_bytes(bytes, width, number)
 }
 
 // Cuts a buffer after its first `height` rows.
@@ -141,21 +117,10 @@ pub proof fn rows_split(bytes: [u8], height: Int, width: Side, number: Int) {
   unfold can_halve_bytes(upper, width, number)
   unfold can_halve_bytes(lower, width, number)
   prove upper.size / size == height and upper.size % size == 0
-  prove lower.size / size == bytes.size / size - height and lower.size % size == bytes.size % size
-  prove every y in 0..height { nth_row(upper, y, size) == nth_row(bytes, y, size) } by {
-    row_is_kept(bytes, height, y, size)
-  }
+  prove every y in 0..height { nth_row(upper, y, size) == nth_row(bytes, y, size) }
 
   prove every y in 0..lower.size / size {
     nth_row(lower, y, size) == nth_row(bytes, y + height, size)
-  } by {
-    row_is_kept(bytes, height, y + height, size)
-  }
-
-  prove every y in height..bytes.size / size {
-    nth_row(bytes, y, size) == nth_row(lower, y - height, size)
-  } by {
-    row_is_kept(bytes, height, y, size)
   }
 }
 
@@ -170,9 +135,6 @@ pub proof fn parents_are_added(children: Level, earlier: [u8], added: [u8], numb
 
   parents_can_be_halved(children, Level { shape, kind, bytes: added }, number - 1)
   bytes_are_rows(Level { shape, kind, bytes: added }, number)
-  unfold can_halve_bytes(earlier, shape.width, number)
   size = row_size(shape.width, kind)
-  prove earlier.size / size * size == earlier.size
-  prove (earlier + added)[..earlier.size] == earlier and (earlier + added)[earlier.size..] == added
   rows_split(earlier + added, earlier.size / size, shape.width, number)
 }

@@ -36,7 +36,6 @@ proof fn factor_drops(x: F32, count: u8) {
   claim identical(x * F32(count), x)
 
   prove identical(x * 1.0, x)
-  prove identical(F32(count), F32(1.0)) by { cases count }
 }
 
 spec fn block_total(block: Block) -> F32 {
@@ -50,7 +49,6 @@ pub proof fn f32_mean_is_right(block: Block) {
   claim block.pools_to(parent)
 
   unfold block.pools_to(parent)
-  unfold parent_of(block_total(block), block.coverage())
   if block.is_sound() and block.coverage() > 0 {
     has_no_infinity(block)
     x = block_total(block) / F32(block.coverage())
@@ -69,6 +67,8 @@ proof fn has_no_infinity(block: Block) {
   claim block.is_finite()
 
   parts_are_finite(total_of(block.a), total_of(block.b), total_of(block.c), total_of(block.d))
+
+  // An infinite child would have made its own total infinite.
   reading_is_finite(block.a)
   reading_is_finite(block.b)
   reading_is_finite(block.c)
@@ -93,6 +93,8 @@ proof fn is_between(block: Block) {
 
   (low, high) = averaging.extremes(block)
   (least, most) = (low.to_f32(), high.to_f32())
+
+  // Each child's share is between what the lowest and the highest would add.
   share_is_within(block.a, least, most)
   share_is_within(block.b, least, most)
   share_is_within(block.c, least, most)
@@ -157,16 +159,16 @@ proof fn sum_keeps_order(a: F32, b: F32, c: F32, d: F32, w: F32, x: F32, y: F32,
   require -2e7 <= a <= w <= 2e7, -2e7 <= b <= x <= 2e7, -2e7 <= c <= y <= 2e7, -2e7 <= d <= z <= 2e7
   claim -1e8 <= sum(a, b, c, d) <= sum(w, x, y, z) <= 1e8
 
-  prove a + c <= w + y
-  prove b + d <= x + z
+  prove a + c <= w + y  // left
+  prove b + d <= x + z  // right
 }
 
 proof fn flat_mean_is_near(x: F32, p: u8, q: u8, r: u8, s: u8) {
   require x.abs() <= 65_504.0, p + q + r + s > 0
 
   spec mean = sum(x * F32(p), x * F32(q), x * F32(r), x * F32(s)) / F32(p + q + r + s)
-  claim x - margin(x) <= mean <= x + margin(x) by { cases x >= 0.0 }
-  claim mean.abs() <= 65_506.0 by { cases x >= 0.0 }
+  claim x - margin(x) <= mean <= x + margin(x)
+  claim mean.abs() <= 65_506.0
 }
 
 // A value that's worked out in 32-bit floats, the same in 64-bit floats, and the sum of the sizes
@@ -197,6 +199,7 @@ proof fn is_close(block: Block) {
   spec x = block_total(block) / F32(block.coverage())
   claim (F64(x) - block.mean()).abs() <= block.mean_size() * 6e-7 + 1e-15
 
+  // Each product, each addition and the division adds at most one rounding.
   product_is_close(block.a)
   product_is_close(block.b)
   product_is_close(block.c)
@@ -215,24 +218,10 @@ proof fn product_is_close(cell: Cell) {
   claim tracked(cell).is_within(1e-7, 1e-30, 2e7)
 
   rounding.is_in_range(cell.mean)
-  if not cell.is_nan() {
-    count_is_exact(u8(cell.coverage))
-    multiplies_closely(cell.mean.to_f32(), F32(cell.coverage), F64(cell.coverage))
-  }
+  if not cell.is_nan() { count_is_exact(u8(cell.coverage)) }
 }
 
-proof fn count_is_exact(count: u8) {
-  claim F64(F32(count)) == F64(count) by { cases count }
-}
-
-proof fn multiplies_closely(x: F32, count: F32, wide_count: F64) {
-  require x.abs() <= 65_504.0, 1.0 <= count <= 255.0, wide_count == F64(count)
-
-  spec exact = F64(x) * wide_count
-  claim Tracked { rounded: x * count, exact, size: exact.abs() }.is_within(1e-7, 1e-30, 2e7) by {
-    cases x >= 0.0
-  }
-}
+proof fn count_is_exact(count: u8) { claim F64(F32(count)) == F64(count) }
 
 proof fn mean_is_close(a: Tracked, b: Tracked, c: Tracked, d: Tracked, count: u8) {
   require a.is_within(1e-7, 1e-30, 2e7),
@@ -245,8 +234,8 @@ proof fn mean_is_close(a: Tracked, b: Tracked, c: Tracked, d: Tracked, count: u8
   spec x = sum(a.rounded, b.rounded, c.rounded, d.rounded) / F32(count)
   claim (F64(x) - by_rows.exact / F64(count)).abs() <= by_rows.size / F64(count) * 6e-7 + 1e-15
 
-  column_is_close(a, c)
-  column_is_close(b, d)
+  column_is_close(a, c)  // left
+  column_is_close(b, d)  // right
   total_is_close(a.plus(c), b.plus(d))
   order_hardly_matters(a, b, c, d)
   quotient_is_close(

@@ -61,8 +61,6 @@ pub proof fn error_is_small(x: F32) {
     prove largest.to_f32() == if x > 0.0 { 65_504.0 } else { -65_504.0 }
     stays_at_least(x, largest)
     stays_at_most(x, largest)
-    prove F16.from_f32(x).to_f32() == largest.to_f32()
-    rounding_is_small(F16.from_f32(x).to_f32(), x)
   }
 }
 
@@ -104,7 +102,6 @@ proof fn neighbors_are_near(x: F32) {
   claim x == 0.0 or x - reach <= F32.from_bits(x.bits() -% 1) <= x + reach
 
   prove x - reach < x < x + reach
-  prove if x == 0.0 { x - reach <= -1e-30 and x + reach >= 1e-30 }
 }
 
 spec fn rounded(x: F32) -> F32 { F32.from_half_bits(x.half_bits()) }
@@ -117,21 +114,19 @@ proof fn keeps_order(x: F32, y: F32) {
 
   keeps_sign(x)
   keeps_sign(y)
+
+  // Both are positive, or both are negative, or they're 0 and -0.
   if not has_sign(x) and not has_sign(y) { sizes_keep_order(size(x), size(y)) }
   if has_sign(x) and has_sign(y) { sizes_keep_order(size(y), size(x)) }
-  if not has_sign(x) and has_sign(y) {
-    prove size(x).bits() == 0 and size(y).bits() == 0
-    keeps_zero(size(x))
-    keeps_zero(size(y))
-  }
+  if not has_sign(x) and has_sign(y) { keeps_zero(size(x)) }
 }
 
 proof fn keeps_zero(x: F32) {
   require x.bits() == 0
   claim rounded(x) == 0.0
 
-  subnormal_bits(x)
   prove x + 0.5 == 0.5
+
   was_tried(0)
 }
 
@@ -159,10 +154,7 @@ proof fn bits_keep_order(x: F32, y: F32) {
   claim x.half_bits() <= y.half_bits() <= 0x7c00
 
   if x.bits() < least_normal { subnormal_bits(x) }
-  if y.bits() < least_normal {
-    subnormal_bits(y)
-    prove x + 0.5 <= y + 0.5
-  }
+  if y.bits() < least_normal { prove x + 0.5 <= y + 0.5 }
 }
 
 // Below 2^-14, half floats are as far apart as the F32s just above 0.5.
@@ -172,7 +164,6 @@ proof fn subnormal_bits(x: F32) {
 
   prove 0.0 <= x <= 0.000_061_035_156_25
   prove 0.5 <= x + 0.5 <= 0.500_061_035_156_25
-  prove 0x3f00_0000 <= (x + 0.5).bits() <= 0x3f00_0400
 }
 
 proof fn values_rise(low: u16, high: u16) {
@@ -207,6 +198,7 @@ const trial: Trial = try_every_half()
 
 fn try_every_half() -> Trial {
   for passed in 0..=0xffff {
+    // Each one so far has behaved.
     invariant every bits: u16 { bits >= passed or behaves(bits) }
 
     if not behaves(u16(passed)) { return Trial { passed } }

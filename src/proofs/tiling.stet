@@ -26,7 +26,6 @@ pub proof fn places_tile_the_file(places: [Place], offset: Int) {
 
   if places.size > 0 {
     finer = places[..places.size - 1]
-    prove every i in 0..finer.size { finer[..i] == places[..i] }
     places_tile_the_file(finer, offset)
   }
 }
@@ -130,10 +129,8 @@ pub proof fn one_run_covers_the_rows(places: [Place], height: Int, offset: Int) 
     starts[i] == places[i].start and ends[i] == places[i].end()
   } by {
     heights_halve(places, height, i)
-    whole_blocks_halve(0, i + 1, i + 1)
   }
 
-  prove starts == places.map(place => place.start) and ends == places.map(place => place.end())
   prove every place in places { place.start <= place.end() }
 }
 
