@@ -5,7 +5,8 @@ import ./cell { Cell }
 // A parent's children. The upper row is a and b, and the lower row is c and d.
 pub spec data Block { a: Cell, b: Cell, c: Cell, d: Cell }
 
-// Nothing is asked of the parent of a block that's unsound. rules.stet shows that there are none.
+// Nothing is asked of the parent of a block that's unsound. rules.stet shows that a pyramid has
+// none.
 pub spec fn Block.pools_to(self, parent: Cell) -> Bool {
   opaque
   not @is_sound() or @allows(parent)
@@ -41,8 +42,7 @@ pub spec fn Block.surrounds(self, mean: F16) -> Bool {
   (a <= x or b <= x or c <= x or d <= x) and (a >= x or b >= x or c >= x or d >= x)
 }
 
-// Whether this is the weighted mean, as nearly as a half float can say. An infinite child decides
-// it.
+// Whether this is near the weighted mean, or is what NOTES.md says that infinite children give.
 pub spec fn Block.averages_to(self, mean: F16) -> Bool {
   x = F64(mean.to_f32())
   match (@has(F32.infinity()), @has(-F32.infinity())) {

@@ -2,6 +2,8 @@
 //
 // A level's rows are pooled straight into its output buffer, and the next level reads them from
 // there. So only a few rows of each are ever in memory, and they stay in the core's cache.
+part proofs/stages
+
 import ./draft { Draft, times_written }
 import ./layout { Place }
 import ./level { Level }
@@ -71,17 +73,6 @@ fn Stage.new(place: Place, top: Size, block_size: BlockSize) -> Stage {
   }
 }
 
-// Whether each level has taken all the pairs of rows that the one below it has.
-spec fn are_in_step(stages: [Stage]) -> Bool {
-  stages.size > 0 and every i in 1..stages.size {
-    is_above(stages[i - 1], stages[i]) and stages[i].rows_filled == stages[i - 1].rows_filled / 2
-  }
-}
-
-spec fn is_above(finer: Stage, coarser: Stage) -> Bool {
-  finer.place.is_below(coarser.place) and finer.rows_taken == 2 * coarser.rows_filled
-}
-
 pub spec fn Cascade.places(self) -> [Place] { @stages.map(stage => stage.place) }
 
 // How far down the level below the first place it has got.
@@ -89,10 +80,9 @@ pub spec fn Cascade.rows_taken(self) -> Int { 2 * @stages[0].rows_filled }
 
 // Where each level's next write will go.
 pub spec fn Cascade.offsets(self) -> [Int] { offsets_of(@stages) }
-spec fn offsets_of(stages: [Stage]) -> [Int] { stages.map(stage => stage.at) }
 
 // Whether these can be the children of rows in this place.
-pub spec fn are_children(children: Level, place: Place) -> Bool {
+spec fn are_children(children: Level, place: Place) -> Bool {
   can_halve(children, place.number - 1) and children.shape.halved().width == place.shape.width
 }
 
@@ -119,10 +109,6 @@ pub fn Cascade.add(edit self, children: Level, out: Draft) {
 
     @stages[index].write_whole_blocks(out)
   }
-}
-
-spec fn has_same_rows(a: Stage, b: Stage) -> Bool {
-  a.place == b.place and a.rows_taken == b.rows_taken and a.rows_filled == b.rows_filled
 }
 
 // Takes the last rows, of which there may be an odd number.
@@ -180,23 +166,6 @@ fn pool(edit stages: [Stage], children: Level, is_last: Bool) {
   }
 }
 
-proof fn all_rows_are_filled(stages: [Stage], rows: Int, index: Int) {
-  require 0 <= index < stages.size, stages[0].rows_filled == (rows + 1) / 2
-  require every i in 1..stages.size { has_caught_up(stages[i - 1], stages[i], true) }
-  decreases index
-  claim stages[index].rows_filled == rows_above(rows, index + 1)
-
-  if index > 0 { all_rows_are_filled(stages, rows, index - 1) }
-}
-
-spec fn has_caught_up(finer: Stage, coarser: Stage, is_last: Bool) -> Bool {
-  if is_last {
-    coarser.rows_filled == (finer.rows_filled + 1) / 2
-  } else {
-    is_above(finer, coarser) and coarser.rows_filled == finer.rows_filled / 2
-  }
-}
-
 // An odd row waits for the one below it, unless there will be none.
 fn pass_up(edit finer: Stage, edit coarser: Stage, is_last: Bool) {
   proved require is_above(finer, coarser)
@@ -240,10 +209,7 @@ fn Stage.add_parents_of(edit self, children: Level) {
   end = @filled + size
   @buffer.grow_to(end, 0)
   children.halve(layout.counts_of(@place.number), edit @buffer[@filled..end])
-  proof {
-    counts.parents_are_added(children, waiting, @buffer[@filled..end], @place.number)
-  }
-
+  proof counts.parents_are_added(children, waiting, @buffer[@filled..end], @place.number)
   (@filled, @rows_filled) = (end, proof_only(@rows_filled + children.shape.halved().height))
   @time += Clock.monotonic() - start
 }

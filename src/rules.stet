@@ -1,8 +1,8 @@
 // The rules about holes, coverage and means, proved for a whole pyramid. Nothing here runs.
 //
-// `Level.halve` is proved to give a level that its own `halves_to`. That asks nothing of a block
-// whose counts and holes disagree, so the lemmas here show that a pyramid has no such block. `span`
-// is the side of the square of original cells that lies beneath one cell.
+// `Level.halve` is proved to make `halves_to` true of a level and the next. That asks nothing of a
+// block whose counts and holes disagree, so the lemmas here show that a pyramid has no such block.
+// `span` is the side of the square of original cells that lies beneath one cell.
 import ./cell { Cell }
 import ./level { Level }
 
