@@ -12,6 +12,7 @@
 4. A parent is the mean of its children, each weighted by its coverage, rounded to 16 bits once.
 5. Each level's width and height are the previous level's halved and rounded up, down to 1 by 1.
 6. My raster is never changed, and a run that fails never leaves me half a pyramid.
+7. Every byte of a saved pyramid was written by its build, once.
 
 ## Other rules
 - Any NaN in the input is a hole, whatever its sign and payload. A hole is written as 0x7e00.

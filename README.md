@@ -65,23 +65,50 @@ and replacing an earlier pyramid added 1 s. A raster that's only a few cells wid
 its size on disk.
 
 ## What's proved
-These hold for every input, whenever the functions return:
-- The 64-bit loops give each parent in a row by the pooling rule, and the vector loop over pairs of
-  columns gives the same bits as the plain one-cell-at-a-time loop.
-- If each level is pooled from the last by that rule, a parent is NaN exactly when all of its
-  children are, and its coverage is the number of real original cells beneath it. That the tool's
-  levels are pooled so is only tested, as below.
+These hold for every input, whenever the functions return. None rests on a tested claim.
+
+**The pooling.** A build makes every level with `Level.halve`. If that's given a raster, and then each
+level that it gives, every parent keeps these rules, whether the 32-bit or the 64-bit loop made it:
+- It's NaN exactly when all of its children are, and is then 0x7e00.
+- Its coverage is the number of real original cells beneath it.
+- It lies between its smallest and largest present children.
+- It's their weighted mean, to within 1 part in 2,048, plus 3.1e-8, plus a millionth of the same mean
+  of their absolute values. That's about one rounding, but it doesn't always settle the last bit.
+  Infinite children give what NOTES.md says.
+
+The 64-bit loops give exactly the rounding of the 64-bit mean, and the vector loop over pairs of
+columns gives the same bits as the plain one-cell-at-a-time loop.
+
+These proofs are about whole levels, and a build halves a few rows at a time. That it reads the right
+rows, and that the bytes it then writes are theirs, is only tested.
+
+**The counts** of levels 1 to 3 always fit their byte, in a build and in an estimate, and pooling
+never panics when its output is the right size. Nothing says that the code around it never panics.
+
+**The file.**
 - Each level's sides are the previous level's halved and rounded up, and the levels end at 1 x 1.
-- A header is accepted exactly when it's well formed and matches the size of its file.
+- The headers hold what's described above, and they and the levels tile the file, with no gap or
+  overlap.
+- Each band writes just its own rows of each level. If every band is run once, a build that succeeds
+  has written each byte of the file exactly once.
+- Nothing is written until the whole file's space has been asked for.
+- A raster's header is accepted exactly when it's well formed and matches the size of its file.
+
+## What's checked on every build
+No proof follows the bands across the cores. The build checks that each job finished exactly once, and
+panics before it saves anything if not. That a job runs the band with its number is only tested.
 
 ## What's only tested
-- Most of levels 1 to 3 is pooled by a quicker loop in 32-bit floats, which leaves any sum that it
-  would round to the 64-bit one. It gives the same bits as the plain loop.
-- Halving a level applies those loops to the right rows.
-- A parent lies between its smallest and largest present children, and is their weighted mean. The
-  means are compared with a model in exact integers.
-- Cutting the raster into bands and strips, joining them, and laying out the file. Whole files are
-  compared with models byte for byte, up to 49 million cells.
+- The last bit of a mean from the 32-bit loop, which pools most of levels 1 to 3. It's compared with
+  the 64-bit rule, and whole levels are compared with a model in exact integers.
+- What's in a built file. Whole files are compared with models byte for byte, up to a 70,001 x 70,001
+  raster, whose pyramid is over 4 GiB and has counts over 2^32. That test is skipped on a disk with
+  under 6 GB free.
 - A kill, a power cut or a failing disk leaves the old output or the new one, and the raster is
   never overwritten.
-- The timings' table and an estimate's arithmetic. Nothing checks how close an estimate comes.
+- A raster that changes while it's read fails the build, and a disk that's too full fails it before
+  any cell is read. Both are tried on a simulated disk.
+- Each level's time is added up over its strips and bands, and printed beside that level. On real
+  cores, the total is within a factor of 3 of the processor time that's used.
+- An estimate of the total and of levels 1 to 4 is within a factor of 3 of a build's, on two rasters
+  that are alike throughout. It only times the first rows, so it can be further out if the rest differ.
