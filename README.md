@@ -76,8 +76,9 @@ level that it gives, every parent keeps these rules, whether the 32-bit or the 6
   of their absolute values. That's about one rounding, but it doesn't always settle the last bit.
   Infinite children give what NOTES.md says.
 
-The 64-bit loops give exactly the rounding of the 64-bit mean, and the vector loop over pairs of
-columns gives the same bits as the plain one-cell-at-a-time loop.
+The 64-bit rule for one block gives exactly the rounding of its 64-bit mean, where no child is
+infinite. The vector loop over pairs of columns gives the same bits as the plain loop, which applies
+that rule one cell at a time.
 
 These proofs are about whole levels, and a build halves a few rows at a time. That it reads the right
 rows, and that the bytes it then writes are theirs, is only tested.

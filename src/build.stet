@@ -58,15 +58,17 @@ pub fn write_pyramid(source: RasterFile, out: Draft, cuts: Cuts) -> List<LevelTi
   // The headers, the bands and the top are written once each, as `tiling.each_byte_is_written_once`
   // has them. The headers come first, and only once there's room for the whole file.
   claim never uses Disk.write_at except [write_headers, write_band, write_top]
-  claim before write_headers(_, given, _) {
-    given == all and Draft.reserve(size: layout.size_with(all)) returned _
+  claim before write_headers(raster, given, _) {
+    raster == source.shape
+      and given == all
+      and Draft.reserve(size: layout.size_with(all)) returned _
   }
 
   claim before crew.run(count, _, _) {
     write_headers returned _ and banded.size > 0 and count == banded[banded.size - 1].shape.height
   }
 
-  claim before write_band(_, _, given, _, _) { given == banded }
+  claim before write_band(_, _, given, _, _) { write_headers returned _ and given == banded }
   claim before write_top(_, given, _, _) { crew.run returned _ and given == all[banded.size..] }
   claim if succeeds {
     write_headers.calls.size == 1
@@ -98,6 +100,12 @@ pub fn write_pyramid(source: RasterFile, out: Draft, cuts: Cuts) -> List<LevelTi
 }
 
 fn write_headers(raster: Shape, places: [Place], out: Draft) {
+  claim before Draft.write_at(_, at, bytes) {
+    (at == 0 and bytes == layout.pyramid_header(raster)) or any place in places {
+      at == place.start - 12 and bytes == layout.level_header(place.number, place.shape)
+    }
+  }
+
   claim if succeeds {
     every offset: Int { times_written(offset) == tiling.in_headers(places, offset) }
   }
