@@ -148,6 +148,7 @@ test "a disk that's one byte too full is refused, and one that has just enough i
 }
 
 test "whatever fails, the output is the old one or the new one" with scenarios {
+  set_time_limit(120s)
   with_tool(() => check_all_or_nothing("build land out"))
 }
 
