@@ -133,6 +133,24 @@ test "a raster that changes while it's read fails the build" with scenarios {
   })
 }
 
+fn file_names() -> List<Text> {
+  var names = List<Text>()
+  main_host().edit_disk(disk => { names = disk.files.keys().sorted() })
+  names
+}
+
+test "Ctrl-C leaves no half-written pyramid behind" with scenarios {
+  with_tool(() => {
+    names = file_names()
+    build = start_command("build land out")
+    wait(2ms)
+    build.signal(:int)
+    expect build.wait_for_exit(1s) == 130
+    expect file_names() == names
+    expect read_file("out") == "earlier"
+  })
+}
+
 test "a disk that's one byte too full is refused, and one that has just enough isn't"
     with scenarios {
   with_tool(() => {
