@@ -3,6 +3,7 @@ import server/scenarios {
   CommandResult, check_all_or_nothing, check_concurrent, read_file, read_file_bytes, run_command,
   main_host, start_command, wait, write_file,
 }
+import unix
 import ./model { Grid, Sample }
 import ./slowing_clock { SlowingClock }
 
@@ -148,6 +149,25 @@ test "Ctrl-C leaves no half-written pyramid behind" with scenarios {
     expect build.wait_for_exit(1s) == 130
     expect file_names() == names
     expect read_file("out") == "earlier"
+  })
+}
+
+test "a build that's asked to stop at any moment leaves no file but a whole output" with scenarios {
+  (signal, delay) = (each(unix.SignalKind.int, :term, :hup), 1ms * each(0..16))
+  with_tool(() => {
+    names = file_names()
+    build = start_command("build land out")
+    wait(delay)
+    build.signal(signal)
+    exit_code = build.wait_for_exit(1s)
+    expect file_names() == names
+    expect build.stderr() == ""
+    if read_file("out") == "earlier" {
+      expect exit_code == Int(signal.exit_code())
+    } else {
+      expect read_file_bytes("out") == sample_grid(20, 35).pyramid_file()
+      expect exit_code == 0 or exit_code == Int(signal.exit_code())
+    }
   })
 }
 
