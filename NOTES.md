@@ -23,3 +23,6 @@
 - A build sets the whole pyramid's space aside first, so a disk that's too full fails it at once. On a
   file system that can't set space aside, the build fails when the disk fills.
 - A build fails if the raster's size or modification time changes while it's read.
+- Ctrl-C, SIGTERM or SIGHUP stops a build, which removes what it had written and ends by that signal.
+  A crash, or any other signal, can leave a hidden file as large as the pyramid beside it. The next
+  build to that name removes it.

@@ -1,6 +1,7 @@
 import cli
 import cores
 import io
+import sockets
 import system
 import ./build
 import ./draft
@@ -17,6 +18,9 @@ type Command =
 Command is cli.Cli
 
 type OutputIsInput {}
+
+// A sync can't be interrupted, and may have gigabytes to write. A second Ctrl-C doesn't wait.
+const time_to_stop = 60s
 
 fn build_file(raster: Path, pyramid: Path) {
   if io.is_same_file(raster, pyramid) { fail OutputIsInput {} }
@@ -43,8 +47,7 @@ fn report_error(exit_code: u8, message: Str) -> u8 {
   io.report(exit_code, "pyramid: {system.unquoted_line(message)}")
 }
 
-fn main() -> u8 {
-  command = cli.read<Command>("pyramid") catch e { return cli.report(e) }
+fn run(command: Command) -> u8 {
   match command {
     :build(raster, pyramid) => build_file(raster.path(), pyramid.path())
     :estimate(raster) => estimate_file(raster.path())
@@ -52,9 +55,20 @@ fn main() -> u8 {
     return match e {
       OutputIsInput(_) => report_error(2, "the pyramid would overwrite its own raster")
       layout.BadRaster(problem) => report_error(1, "bad raster: {problem}")
+      io.Error(problem) if problem.reason is :canceled => 1  // A signal needs no message.
       io.Error(problem) => report_error(1, problem.unquoted())
     }
   }
 
   0
+}
+
+fn main() -> u8 {
+  command = cli.read<Command>("pyramid") catch e { return cli.report(e) }
+
+  // A signal cancels the work, so that its draft is removed, and only then ends the program.
+  (exit_code, received) =
+    sockets.until_signal([:int, :term, :hup], time_to_stop, () => run(command))
+  if received is some(signal) { Signals.exit_with_signal(signal) }
+  exit_code
 }
