@@ -46,6 +46,18 @@ test "a large raster has a few bands for each core, and a small one has just one
   expect Cuts(Shape { width: 1, height: 0xffff_ffff }, 1).band_levels == 27
 }
 
+// The size of the level that the bands' last rows make up, which stays in memory until they all
+// end.
+fn kept_size(shape: Shape, core_count: Int) -> Size {
+  places = layout.places(shape)
+  kept = places.first_items(Cuts(shape, core_count).band_levels).last() else return 0
+  kept.shape.height * kept.row_size()
+}
+
+test "a wide, short raster doesn't keep more in memory than README.md allows for a whole build" {
+  expect kept_size(Shape { width: 1_000_000, height: 2047 }, 4) <= 4 * 15 * 1_000_000
+}
+
 const three_bands = Cuts { band_levels: 4, strip_pairs: 4, block_size: 32 }
 
 // Saves a raster of 40 rows, and an earlier output.
