@@ -58,6 +58,22 @@ test "a wide, short raster doesn't keep more in memory than README.md allows for
   expect kept_size(Shape { width: 1_000_000, height: 2047 }, 4) <= 4 * 15 * 1_000_000
 }
 
+// README.md allows each core 15 bytes for each column, and its strip and buffers take up to 12.
+test "what's kept in memory depends on the width and the cores, whatever the height" (
+  drawn: Shape,
+  core_index: u8,
+) {
+  core_count = 1 + Int(core_index)
+  for width in [drawn.width, 1_000_000, 0xffff_ffff] {
+    for bits in 1..=32 {
+      for height in [drawn.height, (1 << bits) - 1, (1 << (bits - 1)) + 1] {
+        if height > (1 << 55) / width { continue }  // No file is that large.
+        expect kept_size(Shape { width, height }, core_count) <= core_count * (2 * width + 300_000)
+      }
+    }
+  }
+}
+
 const three_bands = Cuts { band_levels: 4, strip_pairs: 4, block_size: 32 }
 
 // Saves a raster of 40 rows, and an earlier output.
