@@ -22,6 +22,9 @@ pub data Cuts { band_levels: Int, strip_pairs: Size, block_size: BlockSize }
 // A band's last row stays in memory, and with this many levels it's a fiftieth of the band's size.
 const min_band_levels = 4
 
+// The bands' last rows together may take this much for each core, or a block if that's more.
+const kept_bytes_per_column = 2
+
 // A smaller band isn't worth a thread.
 const min_band_cells = 1 << 18
 
@@ -40,11 +43,16 @@ pub fn Cuts.new(shape: Shape, core_count: Int) -> Cuts {
   claim result.band_levels >= min_band_levels
 
   rows = max(shape.height / (bands_per_core * core_count), min_band_cells / shape.width)
-  Cuts {
-    band_levels: max(u64(rows).bit_width() - 1, min_band_levels),
-    strip_pairs: max(strip_cells / (2 * shape.width), 1),
-    block_size,
-  }
+  var band_levels = max(u64(rows).bit_width() - 1, min_band_levels)
+  allowance = core_count * max(kept_bytes_per_column * shape.width, block_size)
+  while last_rows_size(shape, band_levels) > allowance { band_levels += 1 }
+  Cuts { band_levels, strip_pairs: max(strip_cells / (2 * shape.width), 1), block_size }
+}
+
+fn last_rows_size(raster: Shape, band_levels: Int) -> Size {
+  span = 1 << band_levels
+  shape = Shape { width: raster.width.ceil_div(span), height: raster.height.ceil_div(span) }
+  level.size_of(shape, layout.counts_of(band_levels))
 }
 
 // Returns the time that each level took to pool, added up over the cores.
