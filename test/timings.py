@@ -41,10 +41,20 @@ def problems(built, estimated):
         yield f"the estimate has to be within a factor of {FACTOR}"
 
 
-def check(width, height):
+def temperature(rng):
+    return rng.uniform(5, 30)
+
+
+def concentration(rng):
+    """These span many powers of ten, so they take several times as long to pool."""
+    return 10 ** rng.uniform(-6, 4)
+
+
+def check(width, height, reading=temperature, empty_rows=0):
     rng = random.Random(1)
-    cells = [(math.nan, 0) if rng.random() < 0.4 else (rng.uniform(5, 30), 1) for _ in range(width + 7)]
-    write_raster("raster", [cells[y : y + width] for y in range(7)], [y % 7 for y in range(height)])
+    cells = [(math.nan, 0) if rng.random() < 0.4 else (reading(rng), 1) for _ in range(width + 7)]
+    rows = [cells[y : y + width] for y in range(7)] + [[(math.nan, 0)] * width]
+    write_raster("raster", rows, [7 if y < empty_rows else y % 7 for y in range(height)])
 
     built = estimated = [math.inf] * (LEVELS + 2)
     for _ in range(TRIES):
@@ -60,3 +70,6 @@ def check(width, height):
 
 check(12_001, 10_001)
 check(1, 3_000_001)
+
+# A map of the world has no data near the pole.
+check(12_001, 6_001, concentration, empty_rows=300)
