@@ -18,10 +18,14 @@ type Sample { number: Size, shape: Shape, bytes: List<u8> }
   claim can_halve(Level { shape: @shape, kind: layout.counts_of(@number), bytes: @bytes }, @number)
 
 pub fn level_times(source: RasterFile) -> List<LevelTime> {
+  scaled(source.shape.coarser(), nanos_per_parent(read_sample(source)))
+}
+
+fn read_sample(source: RasterFile) -> Sample {
   shape = sample_shape(source.shape)
   var bytes = List.filled(level.size_of(shape, :implied), u8(0))
   source.read_from_row(0, edit bytes)
-  scaled(source.shape.coarser(), nanos_per_parent(Sample { number: 0, shape, bytes }))
+  Sample { number: 0, shape, bytes }
 }
 
 // A sample is timed many times over, so a very wide strip would take longer than the build.
