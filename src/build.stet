@@ -170,7 +170,7 @@ fn write_band(source: RasterFile, index: Size, places: [Place], cuts: Cuts, out:
     shape = Shape { width: source.shape.width, height: min(2 * cuts.strip_pairs, bottom - top) }
     size = level.size_of(shape, :implied)
     buffer.grow_to(size, 0)
-    source.read_from_row(top, edit buffer[..size])
+    source.read_from(0, top, edit buffer[..size])
     strip = Level { shape, kind: :implied, bytes: buffer[..size] }
     proof counts.a_raster_can_be_halved(strip)
     top += shape.height

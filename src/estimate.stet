@@ -1,4 +1,4 @@
-// Predicts the time that a build will spend on each level, by timing the raster's first rows.
+// Predicts the time that a build will spend on each level, by timing a sample of the raster.
 import extra/timing
 import ./layout
 import ./level { Level }
@@ -10,7 +10,14 @@ import ./shape { Shape }
 const options = timing.Options { time_per_case: 100ms, rounds: 20 }
 const sample_levels = 4
 const sample_cells = 1 << 18
-const max_sample_width = 1 << 17
+const max_sample_width = 1024
+
+// The side of the square of cells beneath one cell of the last level that's measured.
+const span = 1 << sample_levels
+
+// Some readings take several times as long as others, so a sample is a stack of patches from all
+// over the raster.
+const patches = 16
 
 // A few rows of level `number`.
 type Sample { number: Size, shape: Shape, bytes: List<u8> }
@@ -22,16 +29,34 @@ pub fn level_times(source: RasterFile) -> List<LevelTime> {
 }
 
 fn read_sample(source: RasterFile) -> Sample {
-  shape = sample_shape(source.shape)
+  (raster, shape) = (source.shape, sample_shape(source.shape))
+  patch_height = shape.height.ceil_div(patches).round_up(span)
+  rows_per_read = if shape.width == raster.width { patch_height } else { 1 }
+  row_size = level.row_size(shape.width, :implied)
   var bytes = List.filled(level.size_of(shape, :implied), u8(0))
-  source.read_from_row(0, edit bytes)
+  for y in 0..shape.height by rows_per_read {
+    // The patches go down in order, and across in steps of 7, which visit each position once.
+    patch = y / patch_height
+    left = shift(raster.width - shape.width, 7 * patch % patches)
+    top = y + shift(raster.height - shape.height, patch)
+    end = min(y + rows_per_read, shape.height)
+    source.read_from(left, top, edit bytes[y * row_size..end * row_size])
+  }
+
   Sample { number: 0, shape, bytes }
 }
 
-// A sample is timed many times over, so a very wide strip would take longer than the build.
 fn sample_shape(raster: Shape) -> Shape {
-  height = max(sample_cells / raster.width, 1).round_up(1 << sample_levels)
-  Shape { width: min(raster.width, max_sample_width), height: min(height, raster.height) }
+  width = min(raster.width, max_sample_width)
+  Shape { width, height: min((sample_cells / width).round_up(patches * span), raster.height) }
+}
+
+// Spreads the patches' positions evenly over the room that they have, without cutting a block.
+fn shift(room: Size, position: Size) -> Size {
+  require position < patches
+  claim result <= room
+
+  room * (2 * position + 1) / (2 * patches) / span * span
 }
 
 fn Sample.level(self) -> Level {

@@ -13,7 +13,7 @@ import ./report
 // Builds mean-pooled mip levels of a half-float raster, in which NaN marks missing data.
 type Command =
   | build(raster: cli.File, pyramid: cli.File)  // write every coarser level, with its coverage
-  | estimate(raster: cli.File)  // predict each level's time from a few rows, and write nothing
+  | estimate(raster: cli.File)  // predict each level's time from a sample, and write nothing
 
 Command is cli.Cli
 

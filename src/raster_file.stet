@@ -15,9 +15,9 @@ pub fn with_open<T: Owned, E>(path: Path, use: fn(RasterFile) -> T fails E) -> T
   source.file.fail_if_changed(() => use(source))
 }
 
-// Fills `bytes` with consecutive cells, from the start of row `top` on.
-pub fn RasterFile.read_from_row(self, top: Size, edit bytes: [u8]) {
-  if @file.read_at(header_size + 2 * @shape.width * top, edit bytes) < bytes.size {
+// Fills `bytes` with consecutive cells, from the one at (x, y) on.
+pub fn RasterFile.read_from(self, x: Size, y: Size, edit bytes: [u8]) {
+  if @file.read_at(header_size + 2 * (@shape.width * y + x), edit bytes) < bytes.size {
     fail @file.error(:changed)
   }
 }
