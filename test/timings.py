@@ -2,11 +2,14 @@
 # Checks on real cores that a build's times are believable, and that an estimate comes near them.
 #
 # Other work on the machine only ever adds to a time, so each figure is the least that's been seen,
-# and the commands are run again for as long as the figures disagree, up to a limit.
+# and the commands are run again for as long as the figures disagree, up to a limit. The
+# exception is processor time. The system may work that out from a few ticks of its clock, so it errs
+# both ways, and its median is used.
 import math
 import os
 import random
 import resource
+import statistics
 import subprocess
 import sys
 import time
@@ -19,25 +22,25 @@ LEVELS = 4  # the ones that an estimate measures
 
 
 def run(*arguments):
-    """Returns the first levels' times, the total, and the processor time that the program used."""
+    """Returns the first levels' times with the total, and the processor time that the program used."""
     before = resource.getrusage(resource.RUSAGE_CHILDREN)
     output = subprocess.check_output([os.environ["PROGRAM"], *arguments], text=True)
     after = resource.getrusage(resource.RUSAGE_CHILDREN)
     times = [float(line.split()[3]) for line in output.splitlines()[1:-1]]
-    return times[:LEVELS] + [sum(times), 1000 * (after.ru_utime - before.ru_utime)]
+    return times[:LEVELS] + [sum(times)], 1000 * (after.ru_utime - before.ru_utime)
 
 
 def are_near(a, b):
     return 0 < a <= FACTOR * b and 0 < b <= FACTOR * a
 
 
-def problems(built, estimated):
-    *levels, total, processor = built
+def problems(built, processor, estimated):
+    *levels, total = built
     if not levels[0] > levels[1] > levels[2] > 0:
         yield "a finer level has to take longer"
     if not are_near(total, processor):
         yield "pooling has to be most of the processor's work"
-    if not all(map(are_near, built[:-1], estimated)):
+    if not all(map(are_near, built, estimated)):
         yield f"the estimate has to be within a factor of {FACTOR}"
 
 
@@ -56,16 +59,19 @@ def check(width, height, reading=temperature, empty_rows=0):
     rows = [cells[y : y + width] for y in range(7)] + [[(math.nan, 0)] * width]
     write_raster("raster", rows, [7 if y < empty_rows else y % 7 for y in range(height)])
 
-    built = estimated = [math.inf] * (LEVELS + 2)
+    built = estimated = [math.inf] * (LEVELS + 1)
+    processor = []
     for _ in range(TRIES):
-        built = list(map(min, built, run("build", "raster", "pyramid")))
-        estimated = list(map(min, estimated, run("estimate", "raster")))
-        found = list(problems(built, estimated))
+        times, used = run("build", "raster", "pyramid")
+        processor.append(used)
+        built = list(map(min, built, times))
+        estimated = list(map(min, estimated, run("estimate", "raster")[0]))
+        found = list(problems(built, statistics.median(processor), estimated))
         if not found:
             return
         time.sleep(0.5)
 
-    sys.exit(f"{width} x {height}: {found}\nbuilt: {built}\nestimated: {estimated}")
+    sys.exit(f"{width} x {height}: {found}\nbuilt: {built}\nprocessor: {processor}\nestimated: {estimated}")
 
 
 check(12_001, 10_001)
