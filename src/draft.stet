@@ -42,6 +42,7 @@ fn file_name(path: Path) -> Text? {
 // Sets space aside for the whole file, so that it's in one piece however it's written.
 pub fn Draft.reserve(self, size: Size) {
   require size > 0
+  claim if succeeds { Disk.reserve(at: 0, count: size) called }
 
   match Disk.reserve(@file, 0, size) {
     :done | :failed(:unsupported | :invalid) => {}
