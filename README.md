@@ -5,7 +5,7 @@ single cell. Each parent is the mean of a 2 x 2 block of children, weighted by h
 lie beneath each. Those coverage counts are written alongside each level.
 
     pyramid build RASTER PYRAMID    write the pyramid, and report each level's time
-    pyramid estimate RASTER         predict those times from a few rows, and write nothing
+    pyramid estimate RASTER         predict those times from a sample, and write nothing
 
 It exits with 1 for a bad raster or a file that can't be read or written, and with 2 for a bad
 command line. A level's "core time" is spent pooling it, added up over all the cores.
@@ -61,8 +61,9 @@ column, and a megabyte or two besides.
 
 On four cores, an 86,400 x 43,200 mosaic (7.5 GB, in the cache) took 2.1 s and 9 MB, which is as fast
 as that disk could write its 3.9 GB. It took 5 s when the raster had to be read from the disk too,
-and replacing an earlier pyramid added 1 s. A raster that's only a few cells wide takes up to twice
-its size on disk.
+and replacing an earlier pyramid added 1 s. The pyramid of a raster that's only a few cells wide
+or high takes up to twice the raster's size on disk. An earlier pyramid keeps its space until the new
+one is whole.
 
 ## What's proved
 These hold for every input, whenever the functions return. None rests on a tested claim.
@@ -105,11 +106,16 @@ panics before it saves anything if not. That a job runs the band with its number
 - What's in a built file. Whole files are compared with models byte for byte, up to a 70,001 x 70,001
   raster, whose pyramid is over 4 GiB and has counts over 2^32. That test is skipped on a disk with
   under 6 GB free.
-- A kill, a power cut or a failing disk leaves the old output or the new one, and the raster is
-  never overwritten.
-- A raster that changes while it's read fails the build, and a disk that's too full fails it before
-  any cell is read. Both are tried on a simulated disk.
+- A kill, a power cut or a failing disk leaves the old output or the new one, and a build whose output
+  is its own raster is refused. Ctrl-C, SIGTERM and SIGHUP leave no other file behind.
+- A build fails if its raster's size or modification time changes while it's read. Other changes go
+  unnoticed (see NOTES.md). A disk that's too full fails it before any cell is read. Both are tried on
+  a simulated disk.
+- What a build keeps of its finished bands takes at most 2 of each core's 15 bytes for each column.
+  The rest of that figure was measured by hand.
 - Each level's time is added up over its strips and bands, and printed beside that level. On real
   cores, the total is within a factor of 3 of the processor time that's used.
-- An estimate of the total and of levels 1 to 4 is within a factor of 3 of a build's, on two rasters
-  that are alike throughout. It only times the first rows, so it can be further out if the rest differ.
+- An estimate of the total and of levels 1 to 4 is within a factor of 3 of a build's, on three rasters.
+  It times up to 16 patches from all over the raster, so it can be further out if they aren't typical:
+  readings that span many powers of ten take about five times as long as others. It tends to be low
+  on a very wide raster, whose rows don't fit in the processor's cache.
