@@ -4,7 +4,7 @@ import sim
 import system { FakeDisk }
 import tasks
 import ./draft
-import ./model { Grid, Sample }
+import ./model { Grid, Sample, earlier_output }
 import ./raster_file
 import ./slowing_clock { SlowingClock }
 
@@ -80,12 +80,12 @@ const three_bands = Cuts { band_levels: 4, strip_pairs: 4, block_size: 32 }
 fn save_tall_grid() -> Grid {
   grid = Sample { width: 3, height: 40, holes: 30, readings: :temperatures, seed: 5 }.grid()
   io.save("raster", grid.raster_file())
-  io.save("pyramid", "earlier")
+  io.save("pyramid", earlier_output)
   grid
 }
 
 fn expect_no_new_output() {
-  expect Fs.files["pyramid"] == "earlier".bytes
+  expect Fs.files["pyramid"] == earlier_output.bytes
   expect Fs.files.keys().sorted() == ["pyramid", "raster"]
 }
 
@@ -144,7 +144,7 @@ test "whatever fails while several bands are built, the output is the old one or
   }))
 
   Disk.restart(Sim.below(9))
-  expect Fs.files["pyramid"] == "earlier".bytes or Fs.files["pyramid"] == grid.pyramid_file()
+  expect Fs.files["pyramid"] == earlier_output.bytes or Fs.files["pyramid"] == grid.pyramid_file()
 }
 
 // Returns each level's time in milliseconds.

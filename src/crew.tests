@@ -1,4 +1,5 @@
 import system { FakeDisk }
+import ./model { earlier_output }
 
 with Fs, Disk, FileInfo, FileControl = FakeDisk.new()
 
@@ -23,16 +24,16 @@ test "outcomes come in the jobs' order, however the cores interleave" {
 }
 
 test "a sync that fails along the way fails the save, though the last one would work" {
-  io.save("out", "earlier")
+  io.save("out", earlier_output)
   Disk.failing_syncs = 1
   expect save_numbers(5) fails io.Error { path: "out", reason: :other, .. }
   expect Disk.sync(whole: false) returned :failed(_)
-  expect io.read("out") == "earlier".bytes
+  expect io.read("out") == earlier_output.bytes
 }
 
 test "a job that fails stops the rest, and the syncing" {
-  io.save("out", "earlier")
+  io.save("out", earlier_output)
   expect save_numbers(5, failing: each(0..5)) fails io.Error { path: "input", .. }
-  expect io.read("out") == "earlier".bytes
+  expect io.read("out") == earlier_output.bytes
   expect Fs.files.keys() == ["out"]
 }

@@ -4,7 +4,7 @@ import server/scenarios {
   main_host, start_command, wait, write_file,
 }
 import unix
-import ./model { Grid, Sample }
+import ./model { Grid, Sample, earlier_output }
 import ./slowing_clock { SlowingClock }
 
 fn sample_grid(width: model.SmallSide, height: model.SmallSide) -> Grid {
@@ -13,7 +13,7 @@ fn sample_grid(width: model.SmallSide, height: model.SmallSide) -> Grid {
 
 // Runs a test's commands on a machine that has two rasters, and an earlier output.
 fn with_tool(scene: fn()) {
-  scenarios.run(main, autostart: false, files: [("out", "earlier")], () => {
+  scenarios.run(main, autostart: false, files: [("out", earlier_output)], () => {
     write_file("sea", sample_grid(5, 3).raster_file())
     write_file("land", sample_grid(20, 35).raster_file())
     scene()
@@ -100,7 +100,7 @@ test "a bad input is refused, and the earlier output stays" with scenarios {
       == refusal(1, "bad raster: it doesn't begin with a raster's 12-byte NDR1 header")
     expect run_command("build missing out") == refusal(1, "missing: no such file or folder")
     expect run_command("build sea").exit_code == 2
-    expect read_file("out") == "earlier"
+    expect read_file("out") == earlier_output
   })
 }
 
@@ -109,7 +109,7 @@ test "a path that ends like a folder's isn't taken for a file's" with scenarios 
     path = each("out/", "out/.", "new/", ".")
     expect run_command("build sea {path}")
       == refusal(1, "{path}: the path or the operation is invalid")
-    expect read_file("out") == "earlier"
+    expect read_file("out") == earlier_output
   })
 }
 
@@ -130,7 +130,7 @@ test "a raster that changes while it's read fails the build" with scenarios {
     main_host().edit_disk(disk => disk.write_file("land", changed))
     expect build.wait_for_exit(1s) == 1
     expect build.stderr() == "pyramid: land: it has changed since it was read\n"
-    expect read_file("out") == "earlier"
+    expect read_file("out") == earlier_output
   })
 }
 
@@ -148,7 +148,7 @@ test "Ctrl-C leaves no half-written pyramid behind" with scenarios {
     build.signal(:int)
     expect build.wait_for_exit(1s) == 130
     expect file_names() == names
-    expect read_file("out") == "earlier"
+    expect read_file("out") == earlier_output
   })
 }
 
@@ -162,7 +162,7 @@ test "a build that's asked to stop at any moment leaves no file but a whole outp
     exit_code = build.wait_for_exit(1s)
     expect file_names() == names
     expect build.stderr() == ""
-    if read_file("out") == "earlier" {
+    if read_file("out") == earlier_output {
       expect exit_code == Int(signal.exit_code())
     } else {
       expect read_file_bytes("out") == sample_grid(20, 35).pyramid_file()
@@ -177,7 +177,7 @@ test "a disk that's one byte too full is refused, and one that has just enough i
     pyramid = sample_grid(20, 35).pyramid_file()
     main_host().edit_disk(disk => { disk.free_bytes = pyramid.size - 1 })
     expect run_command("build land out") == refusal(1, "out: the disk is full")
-    expect read_file("out") == "earlier"
+    expect read_file("out") == earlier_output
 
     main_host().edit_disk(disk => { disk.free_bytes = pyramid.size })
     expect run_command("build land out").exit_code == 0

@@ -137,3 +137,6 @@ pub fn Grid.pyramid_file(self) -> List<u8> {
 
   file
 }
+
+// It begins as a pyramid does, but no build could have written it.
+pub const earlier_output = "NDP1, earlier"

@@ -14,7 +14,7 @@ ROWS, ORDER = [[(0.0, 1)] * 31], [0] * 4_000_000
 def exit_code_after(number, cores, disposition=signal.SIG_DFL):
     """Sends the signal as soon as the build has made its draft."""
     with open("pyramid", "w") as file:
-        file.write("earlier")
+        file.write("NDP1, earlier")
 
     build = subprocess.Popen(
         [os.environ["PROGRAM"], "build", "raster", "pyramid"],
@@ -38,7 +38,7 @@ write_raster("raster", ROWS, ORDER)
 for number in [signal.SIGINT, signal.SIGTERM, signal.SIGHUP]:
     for cores in [1, 2]:
         assert exit_code_after(number, cores) == -number
-        assert open("pyramid", "rb").read(8) == b"earlier", "it went on to the end"
+        assert open("pyramid", "rb").read(14) == b"NDP1, earlier", "it went on to the end"
 
 # Under nohup, a build outlives its terminal.
 assert exit_code_after(signal.SIGHUP, 2, signal.SIG_IGN) == 0
