@@ -121,6 +121,23 @@ test "a raster is never overwritten by its pyramid" with scenarios {
   })
 }
 
+fn not_a_pyramid(output: Str) -> CommandResult {
+  refusal(2, "{output} isn't a pyramid, so it won't be replaced")
+}
+
+test "a file that isn't a pyramid is never replaced" with scenarios {
+  (raster, output, contents) = each(
+    ("sea", "b.ndr", sample_grid(3, 2).raster_file()),
+    ("sea", "sea.ndp", copy "NDP".bytes),
+    ("missing", "docs/notes.txt", copy "Cruise notes, leg 2\n".bytes),
+  )
+  with_tool(() => {
+    write_file(output, contents)
+    expect run_command("build {raster} {output}") == not_a_pyramid(output)
+    expect read_file_bytes(output) == contents
+  })
+}
+
 test "a raster that changes while it's read fails the build" with scenarios {
   with_tool(() => {
     land = sample_grid(20, 35).raster_file()
