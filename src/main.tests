@@ -138,6 +138,53 @@ test "a file that isn't a pyramid is never replaced" with scenarios {
   })
 }
 
+// The file is the first `kept` bytes of a pyramid's header, and then anything.
+type Kept = Int where 0 <= it <= 5
+
+test "a file is replaced exactly when it's empty or begins as a pyramid does" (
+  kept: Kept,
+  rest: List<u8>,
+) with scenarios {
+  pyramid = sample_grid(5, 3).pyramid_file()
+  contents = concat([pyramid[..kept], rest])
+  with_tool(() => {
+    write_file("mine", contents)
+    names = file_names()
+    result = run_command("build sea ./mine")
+    if contents.is_empty() or contents.starts_with("NDP1") {
+      expect result.exit_code == 0 and read_file_bytes("mine") == pyramid
+    } else {
+      expect result == not_a_pyramid("./mine") and read_file_bytes("mine") == contents
+    }
+
+    expect file_names() == names
+  })
+}
+
+test "a file that's saved under the output's name at any moment of a build is kept" with scenarios {
+  (output, delay) = (each("out", "new"), 1ms * each(0..24))
+  with_tool(() => {
+    build = start_command("build land {output}")
+    wait(delay)
+    was_saved = read_file_bytes(output) == sample_grid(20, 35).pyramid_file()
+    main_host().edit_disk(disk => disk.write_file(output, "mine"))
+    exit_code = build.wait_for_exit(1s)
+    expect read_file(output) == "mine"
+    expect exit_code == if was_saved { 0 } else { 2 }
+    expect build.stderr() == if was_saved { "" } else { not_a_pyramid(output).stderr }
+  })
+}
+
+test "the output is refused whatever is wrong with the raster" with scenarios {
+  raster = each("missing", "empty", "locked", "folder", "sea/below")
+  with_tool(() => {
+    for name in ["mine", "locked", "folder/file"] { write_file(name, "mine") }
+    write_file("empty", "")
+    main_host().edit_disk(disk => { disk.denied = ["locked"] })
+    expect run_command("build {raster} mine") == not_a_pyramid("mine")
+  })
+}
+
 test "a raster that changes while it's read fails the build" with scenarios {
   with_tool(() => {
     land = sample_grid(20, 35).raster_file()
