@@ -5,9 +5,6 @@
   reading, so it makes each parent above it infinite. Where +inf and -inf meet there's no mean, and
   IEEE's NaN would hide real cells, so that parent is 0. Refusing such rasters is the other choice.
   That 0 then counts as real data: +inf, -inf, 20 and 20 give 10, with a coverage of 4.
-- **Should a build refuse to replace a file that isn't a pyramid?** It replaces any file but its own
-  raster, as `cp` would. So `pyramid build *.ndr` in a folder of two rasters destroys the second.
-  Refusing an output that begins with `NDR1` is the other choice.
 - **May a raster be written while it's built?** A change is only noticed by the file's size and
   modification time. A program that has the file mapped, or that puts the time back, can change it
   unnoticed, and the pyramid then mixes old and new cells. Reading it twice to compare would catch that.
@@ -20,13 +17,16 @@
 5. Each level's width and height are the previous level's halved and rounded up, down to 1 by 1.
 6. My raster is never changed, and a run that fails never leaves me half a pyramid.
 7. Every byte of a saved pyramid was written by its build, once.
+8. A build never replaces a file of mine, unless it's empty or a pyramid.
 
 ## Other rules
 - Any NaN in the input is a hole, whatever its sign and payload. A hole is written as 0x7e00.
 - A level is pooled from the previous level's 16-bit means, and not from the original cells.
 - A mean is the one that 64-bit floats give, rounded to the nearest half float, with ties to even.
 - A 1 by 1 raster has no coarser levels, so its pyramid is only a header. A side of 0 is refused.
-- Both files have to be regular files, and not pipes. An existing output is replaced.
+- Both files have to be regular files, and not pipes.
+- An output that's the build's own raster gets that message, whatever it holds. An output that can't
+  be read fails the build with 1, even if it's empty.
 - A build sets the whole pyramid's space aside first, so a disk that's too full fails it at once. On a
   file system that can't set space aside, the build fails when the disk fills.
 - A build fails if the raster's size or modification time changes while it's read.

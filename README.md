@@ -10,6 +10,11 @@ lie beneath each. Those coverage counts are written alongside each level.
 It exits with 1 for a bad raster or a file that can't be read or written, and with 2 for a bad
 command line. A level's "core time" is spent pooling it, added up over all the cores.
 
+A build replaces an existing file only if that's empty or begins with `NDP1`, whatever its name. Any
+other file is left as it was, and the build exits with 2 before it looks at the raster. It looks at
+the output again once the new pyramid is on the disk, so only a file that takes the name in the
+moment between that and the rename can be lost.
+
 ## Try it
 Build the program, make a 3 x 3 raster that has four 10s and a lonely 60, and pool it:
 
@@ -95,6 +100,8 @@ never panics when its output is the right size. Nothing says that the code aroun
   has written each byte of the file exactly once.
 - Nothing is written until the whole file's space has been asked for.
 - A raster's header is accepted exactly when it's well formed and matches the size of its file.
+- An output's first bytes allow it to be replaced exactly when there are none, or they begin with
+  `NDP1`. That a build reads them, and heeds the answer, is only tested.
 
 ## What's checked on every build
 No proof follows the bands across the cores. The build checks that each job finished exactly once, and

@@ -1,14 +1,18 @@
 // An output file that several cores write at once, each at its own offsets. It has a hidden name
 // until it's whole and synced, and then replaces the earlier output in one step.
-import file_changes { SaveOptions }
+import file_changes { PendingFile, SaveOptions }
 import file_details
 import io
 import system { FileId }
+import ./layout
 import ./proofs/tiling { in_range }
 
 pub type Draft { file: FileId, path: Path }
 
-// Saves what `fill` writes, as `io.save` would. If anything fails, the earlier output stays.
+pub data NotAPyramid { name: Text }
+
+// Saves what `fill` writes, as `io.save` would, unless that would replace a file that's neither
+// empty nor a pyramid. If anything fails, the earlier output stays.
 pub fn save<T: Owned, E>(path: Path, fill: fn(Draft) -> T fails E | io.Error) -> T {
   if file_name(path) is none { fail io.error(path, :invalid) }
 
@@ -21,16 +25,42 @@ pub fn save<T: Owned, E>(path: Path, fill: fn(Draft) -> T fails E | io.Error) ->
   }
 
   var is_filling = false
-  file_changes.with_uncommitted_file_in(folder, name, SaveOptions { mode: 0o666 }, pending => {
-    is_filling = true
-    result = fill(Draft { file: pending.file, path })
-    is_filling = false
-    pending.commit()
-    result
-  }) catch io.Error(problem) {
+  {
+    check_replaceable(folder, name, path)
+    file_changes.with_uncommitted_file_in(folder, name, SaveOptions { mode: 0o666 }, pending => {
+      is_filling = true
+      result = fill(Draft { file: pending.file, path })
+      is_filling = false
+      put_in_place(pending, folder, name, path)
+      result
+    })
+  } catch io.Error(problem) {
     // The library only knows the output's last name, so say it as the user did.
     fail if is_filling { problem } else { io.error(path, problem.reason) }
   }
+}
+
+// Another file may have taken the name during the build. A sync can take seconds, so it comes
+// before the last look, and leaves the one in `commit` nothing to do.
+fn put_in_place(pending: PendingFile, folder: io.Folder, name: Str, path: Path) {
+  match Disk.sync_yielding(pending.file, whole: true) {
+    :done => {}
+    :failed(reason) => fail io.error(path, reason)
+    :canceled => fail io.error(path, :canceled)
+    :timed_out | :malformed => fail io.error(path, :other)
+  }
+
+  check_replaceable(folder, name, path)
+  pending.commit()
+}
+
+// A folder, a pipe or a device is left for the library to refuse.
+fn check_replaceable(folder: io.Folder, name: Str, path: Path) {
+  stat = folder.stat(name) else return
+  if stat.kind is not :file { return }
+  file = folder.open(name)
+  start = file.read_exact(0, min(file.size(), layout.header_size)) else fail file.error(:changed)
+  if not layout.is_replaceable(start) { fail NotAPyramid { name: path.display() } }
 }
 
 // Returns none for a path that can only be a folder's, such as "out/".

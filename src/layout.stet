@@ -54,6 +54,13 @@ spec fn is_raster(start: [u8], file_size: Int) -> Bool {
     and file_size == 12 + 2 * Int(start.load_le32(4)) * Int(start.load_le32(8))
 }
 
+// Whether a build may replace a file. `start` is its first `header_size` bytes, or all that it has.
+pub fn is_replaceable(start: [u8]) -> Bool {
+  claim result == (start.size == 0 or (start.size >= 4 and start[..4] == "NDP1".bytes))
+
+  start.is_empty() or start.starts_with(pyramid_magic)
+}
+
 pub fn pyramid_header(original: Shape) -> List<u8> {
   claim result.size == 12 and result[..4] == "NDP1".bytes
   claim result.load_le32(4) == original.width and result.load_le32(8) == original.height

@@ -23,7 +23,10 @@ type OutputIsInput {}
 const time_to_stop = 60s
 
 fn build_file(raster: Path, pyramid: Path) {
-  if io.is_same_file(raster, pyramid) { fail OutputIsInput {} }
+  // A path that can't be looked up is reported when it's opened, and the output's turn comes first.
+  // That can't cost the raster, since `draft.save` replaces no raster at all.
+  is_own_raster = io.is_same_file(raster, pyramid) catch _ { false }
+  if is_own_raster { fail OutputIsInput {} }
   start = Clock.monotonic()
   times = draft.save(pyramid, out => {
     raster_file.with_open(raster, source => {
@@ -54,6 +57,9 @@ fn run(command: Command) -> u8 {
   } catch e {
     return match e {
       OutputIsInput(_) => report_error(2, "the pyramid would overwrite its own raster")
+      draft.NotAPyramid(output) => {
+        report_error(2, "{output.name} isn't a pyramid, so it won't be replaced")
+      }
       layout.BadRaster(problem) => report_error(1, "bad raster: {problem}")
       io.Error(problem) if problem.reason is :canceled => 1  // A signal needs no message.
       io.Error(problem) => report_error(1, problem.unquoted())

@@ -32,7 +32,8 @@ test "the pyramid's file matches the model's" (sample: Sample) with scenarios {
   })
 }
 
-// On the simulated machine, computing takes no time, a read takes 2 ms and a save 12 ms.
+// On the simulated machine, computing takes no time, a read takes 2 ms, the draft's sync 4 ms and
+// putting it in place 12 ms.
 const land_table = """
   level      width     height      core time
       1         10         18       0.000 ms
@@ -46,7 +47,7 @@ const land_table = """
 test "a build reports each level's time" with scenarios {
   with_tool(() => {
     expect run_command("build land out")
-      == CommandResult { stdout: "{land_table}\nbuilt in 14.000 ms, with reading and writing\n" }
+      == CommandResult { stdout: "{land_table}\nbuilt in 18.000 ms, with reading and writing\n" }
   })
 }
 
@@ -161,17 +162,17 @@ test "a file is replaced exactly when it's empty or begins as a pyramid does" (
   })
 }
 
-test "a file that's saved under the output's name at any moment of a build is kept" with scenarios {
-  (output, delay) = (each("out", "new"), 1ms * each(0..24))
+test "a file that's saved under the output's name while a build reads or syncs is kept"
+    with scenarios {
+  (output, delay) = (each("out", "new"), 1ms * each(0..=6))
   with_tool(() => {
     build = start_command("build land {output}")
     wait(delay)
-    was_saved = read_file_bytes(output) == sample_grid(20, 35).pyramid_file()
     main_host().edit_disk(disk => disk.write_file(output, "mine"))
-    exit_code = build.wait_for_exit(1s)
+    expect build.wait_for_exit(1s) == 2
+    expect build.stderr() == not_a_pyramid(output).stderr
     expect read_file(output) == "mine"
-    expect exit_code == if was_saved { 0 } else { 2 }
-    expect build.stderr() == if was_saved { "" } else { not_a_pyramid(output).stderr }
+    expect file_names().all(name => not name.starts_with("."))
   })
 }
 
@@ -182,6 +183,23 @@ test "the output is refused whatever is wrong with the raster" with scenarios {
     write_file("empty", "")
     main_host().edit_disk(disk => { disk.denied = ["locked"] })
     expect run_command("build {raster} mine") == not_a_pyramid("mine")
+  })
+}
+
+test "an empty file and an earlier pyramid are both replaced" with scenarios {
+  with_tool(() => {
+    write_file("out", each(List<u8>(), copy "NDP1".bytes, sample_grid(20, 35).pyramid_file()))
+    expect run_command("build sea out").exit_code == 0
+    expect read_file_bytes("out") == sample_grid(5, 3).pyramid_file()
+  })
+}
+
+test "an output that can't be read is left alone" with scenarios {
+  with_tool(() => {
+    main_host().edit_disk(disk => { disk.denied = ["out"] })
+    expect run_command("build sea out") == refusal(1, "out: access is denied")
+    main_host().edit_disk(disk => { disk.denied = [] })
+    expect read_file("out") == earlier_output
   })
 }
 
@@ -217,7 +235,7 @@ test "Ctrl-C leaves no half-written pyramid behind" with scenarios {
 }
 
 test "a build that's asked to stop at any moment leaves no file but a whole output" with scenarios {
-  (signal, delay) = (each(unix.SignalKind.int, :term, :hup), 1ms * each(0..16))
+  (signal, delay) = (each(unix.SignalKind.int, :term, :hup), 1ms * each(0..20))
   with_tool(() => {
     names = file_names()
     build = start_command("build land out")

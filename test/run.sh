@@ -42,6 +42,23 @@ cmp expected folder/target
 ls -l folder/target | grep -q '^-rw-r-----'
 test "$(ls -A folder)" = target
 
+# What a link leads to is judged too, and the refusal names the link.
+echo notes > folder/target
+expect_exit 2 "$PROGRAM" build raster ./alias
+test "$(cat err)" = "pyramid: ./alias isn't a pyramid, so it won't be replaced"
+test ! -s out
+test "$(cat folder/target)" = notes
+test "$(ls -A folder)" = target
+
+: > folder/target
+expect_exit 0 "$PROGRAM" build raster alias
+cmp expected folder/target
+
+for output in pipe /dev/null; do
+  expect_exit 1 "$PROGRAM" build raster "$output"
+  grep -q "^pyramid: $output: it's a pipe, a socket or a device" err
+done
+
 mkdir folder/inner
 expect_exit 1 "$PROGRAM" build raster folder/inner
 grep -q "^pyramid: folder/inner: it's a folder$" err

@@ -1,0 +1,20 @@
+import system { FakeDisk }
+
+with Fs, Disk, FileInfo, FileControl = FakeDisk.new()
+
+fn save_over(contents: Str, mode: Int) {
+  io.make_folders("folder")
+  io.save("folder/out", contents)
+  file_details.chmod("folder/out", mode)
+  save("folder/out", out => out.write_at(0, "new"))
+}
+
+test "a file that may be written but not read isn't replaced" {
+  contents = each("mine", "NDP1")
+  expect save_over(contents, 0o200) fails io.Error { path: "folder/out", reason: :denied, .. }
+  expect Fs.files["folder/out"] == contents.bytes
+}
+
+test "a read-only file is refused for what it holds, before it's refused for its mode" {
+  expect save_over("mine", 0o444) fails NotAPyramid { name: "folder/out" }
+}
