@@ -105,6 +105,34 @@ test "a bad input is refused, and the earlier output stays" with scenarios {
   })
 }
 
+fn infinite_at(column: Int, row: Int) -> CommandResult {
+  cell = "the cell at column {column}, row {row}"
+  refusal(1, "bad raster: {cell} is infinite; mark missing data as NaN")
+}
+
+test "a raster that has an infinite cell is refused, and the first is named" with scenarios {
+  (up, down, nan, twenty) = (u16(0x7c00), u16(0xfc00), u16(0x7e00), u16(0x4d00))
+  (width, cells, column, row) = each<(Int, List<u16>, Int, Int)>(
+    (4, [up, down, twenty, twenty, twenty, twenty, twenty, twenty], 0, 0),
+    (3, [twenty, twenty, twenty, twenty, twenty, up], 2, 1),
+    (3, [twenty, twenty, twenty, twenty, twenty, down], 2, 1),
+    (4, [twenty, twenty, twenty, up, up, twenty, twenty, twenty, twenty, up, twenty, twenty], 3, 0),
+    (3, [0x7c01, 0x7b7f, nan, 0x7f7f, twenty, nan, nan, nan, up], 2, 2),
+    (1, [up], 0, 0),
+    (1, [down], 0, 0),
+  )
+  output = each("out", "empty", "new")
+  with_tool(() => {
+    write_file("in", Grid { width, height: cells.size / width, cells }.raster_file())
+    write_file("empty", "")
+    names = file_names()
+    expect run_command("build in {output}") == infinite_at(column, row)
+    expect read_file("out") == earlier_output and read_file("empty") == ""
+    expect file_names() == names
+    expect run_command("estimate in").exit_code == 0
+  })
+}
+
 test "a path that ends like a folder's isn't taken for a file's" with scenarios {
   with_tool(() => {
     path = each("out/", "out/.", "new/", ".")
