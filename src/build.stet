@@ -130,7 +130,7 @@ fn write_headers(raster: Shape, places: [Place], out: Draft) {
 
 // Writes the levels above the bands' last rows.
 fn write_top(joined: Level, places: [Place], cuts: Cuts, out: Draft) -> Outcome {
-  proved require places.size > 0 and layout.are_stacked(places)
+  proved require places.size > 0 and layout.are_stacked(places) and joined.kind is not :implied
   proved require joined.shape.halves_to(places[0].shape)
     and counts.can_halve(joined, places[0].number - 1)
   claim if succeeds {

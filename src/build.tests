@@ -22,6 +22,20 @@ fn built(grid: Grid, cuts: Cuts) -> List<u8> {
   io.read("pyramid")
 }
 
+// Expects the model's pyramid, or a refusal that names the model's cell.
+fn expect_like_model(grid: Grid, cuts: Cuts) {
+  io.save("pyramid", earlier_output)
+  (column, row) = grid.first_infinity() else {
+    expect built(grid, cuts) == grid.pyramid_file()
+    return
+  }
+
+  var refusal = "none"
+  _ = built(grid, cuts) catch e { refusal = "{e}" }
+  expect refusal.starts_with("the cell at column {column}, row {row} is infinite")
+  expect_no_new_output()
+}
+
 test "bands, strips and blocks leave no seams" (sample: Sample, levels: u8, pairs: u8, block: u8) {
   cuts = Cuts {
     band_levels: 1 + levels % 7,
@@ -29,7 +43,42 @@ test "bands, strips and blocks leave no seams" (sample: Sample, levels: u8, pair
     block_size: 1 + Int(block),
   }
 
-  expect built(sample.grid(), cuts) == sample.grid().pyramid_file()
+  expect_like_model(sample.grid(), cuts)
+}
+
+// Makes the cell at each of these indexes infinite, with the signs in turn.
+fn with_infinities(take grid: Grid, indexes: [Int]) -> Grid {
+  for turn, index in indexes {
+    grid.cells[index] = if turn % 2 == 0 { 0x7c00 } else { 0xfc00 }
+  }
+
+  grid
+}
+
+test "the first of a few infinities is named, wherever they are and however the work is cut" (
+  sample: Sample,
+  spots: [u16; 3],
+  levels: u8,
+  pairs: u8,
+) {
+  grid = Sample { ..sample, readings: :finite_extremes }.grid()
+  cuts = Cuts { band_levels: 1 + levels % 7, strip_pairs: 1 + pairs % 9, block_size: 32 }
+  expect_like_model(
+    with_infinities(grid, spots.map(spot => Int(spot) * 7919 % grid.cells.size)),
+    cuts,
+  )
+}
+
+test "a lone infinity is found in any cell" {
+  (width, height) = each((1, 1), (1, 37), (37, 1), (9, 19))
+  grid = Sample { width, height, holes: 30, readings: :any_finite, seed: 3 }.grid()
+  expect_like_model(with_infinities(grid, [each(0..width * height)]), three_bands)
+}
+
+// The first is at the end of its band, and the others are at the start of theirs.
+test "the first infinity is named, whichever core finds one first" {
+  grid = with_infinities(save_tall_grid(), [16 * 3 - 1, 16 * 3, 32 * 3])
+  simulate(only: [], () => expect_like_model(grid, Cuts { ..three_bands, strip_pairs: 1 }))
 }
 
 test "the last band and the last strip may have any height" {

@@ -86,10 +86,16 @@ spec fn are_children(children: Level, place: Place) -> Bool {
   can_halve(children, place.number - 1) and children.shape.halved().width == place.shape.width
 }
 
+// A raster's rows may not have an infinite cell. rules.stet shows that no level above them does
+// then.
+spec fn is_checked(children: Level) -> Bool {
+  children.kind is not :implied or children.has_no_infinity()
+}
+
 // Takes the next rows of the level below the first place.
 pub fn Cascade.add(edit self, children: Level, out: Draft) {
   require children.shape.height % 2 == 0
-  proved require are_children(children, @places()[0])
+  proved require are_children(children, @places()[0]) and is_checked(children)
   claim @places() == (old self).places()
   claim @rows_taken() == (old self).rows_taken() + children.shape.height
   claim if succeeds {
@@ -113,7 +119,7 @@ pub fn Cascade.add(edit self, children: Level, out: Draft) {
 
 // Takes the last rows, of which there may be an odd number.
 pub fn Cascade.finish(take self, children: Level, out: Draft) -> Outcome {
-  proved require are_children(children, @places()[0])
+  proved require are_children(children, @places()[0]) and is_checked(children)
   claim if succeeds {
     ends = offsets_after(@places(), @rows_taken() + children.shape.height)
     every offset: Int { times_written(offset) == in_ranges(@offsets(), ends, offset) }

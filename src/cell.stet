@@ -20,6 +20,8 @@ pub inline fn Cell.original(value: F16) -> Cell {
 
 pub spec fn Cell.is_nan(self) -> Bool { @mean.to_f32().is_nan() }
 
+pub spec fn Cell.is_infinite(self) -> Bool { @mean.to_f32().abs() == F32.infinity() }
+
 // Whether the mean and the coverage agree about whether there's any data.
 pub spec fn Cell.is_sound(self) -> Bool { @coverage >= 0 and @is_nan() == (@coverage == 0) }
 

@@ -43,6 +43,13 @@ pub spec fn Level.is_sound_up_to(self, most: Int) -> Bool {
   every y in 0..@shape.height { @row(y).is_sound_up_to(most) }
 }
 
+// Whether each cell is finite or a hole.
+pub spec fn Level.has_no_infinity(self) -> Bool {
+  every y in 0..@shape.height {
+    every x in 0..@shape.width { not @cell(x, y).is_infinite() }
+  }
+}
+
 // The children of the parent at (x, y).
 pub spec fn Level.block(self, x: Int, y: Int) -> Block {
   Block {

@@ -24,11 +24,20 @@ fn refusal(exit_code: Int, message: Str) -> CommandResult {
   CommandResult { exit_code, stderr: "pyramid: {message}\n" }
 }
 
+fn infinite_at(column: Int, row: Int) -> CommandResult {
+  cell = "the cell at column {column}, row {row}"
+  refusal(1, "bad raster: {cell} is infinite; mark missing data as NaN")
+}
+
 test "the pyramid's file matches the model's" (sample: Sample) with scenarios {
   with_tool(() => {
     write_file("in", sample.grid().raster_file())
-    expect run_command("build in out").exit_code == 0
-    expect read_file_bytes("out") == sample.grid().pyramid_file()
+    result = run_command("build in out")
+    if sample.grid().first_infinity() is some((column, row)) {
+      expect result == infinite_at(column, row) and read_file("out") == earlier_output
+    } else {
+      expect result.exit_code == 0 and read_file_bytes("out") == sample.grid().pyramid_file()
+    }
   })
 }
 
@@ -103,11 +112,6 @@ test "a bad input is refused, and the earlier output stays" with scenarios {
     expect run_command("build sea").exit_code == 2
     expect read_file("out") == earlier_output
   })
-}
-
-fn infinite_at(column: Int, row: Int) -> CommandResult {
-  cell = "the cell at column {column}, row {row}"
-  refusal(1, "bad raster: {cell} is infinite; mark missing data as NaN")
 }
 
 test "a raster that has an infinite cell is refused, and the first is named" with scenarios {

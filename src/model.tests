@@ -55,6 +55,17 @@ fn Grid.square(self, x: Int, y: Int, side: Int) -> List<Int> {
   indexes
 }
 
+// Returns the column and the row of the cell for which a build refuses this raster.
+pub fn Grid.first_infinity(self) -> (Int, Int)? {
+  for row in 0..@height {
+    for column in 0..@width {
+      if [infinity, sign | infinity].has(@cells[row * @width + column]) { return (column, row) }
+    }
+  }
+
+  none
+}
+
 // Returns every level above the original, finest first.
 pub fn pyramid(original: Grid) -> List<ModelLevel> {
   var levels = List<ModelLevel>(), side = 1
@@ -88,7 +99,7 @@ pub fn Grid.bytes(self) -> List<u8> {
 // Up to this side, 64-bit floats are precise enough to round every mean as exact integers do.
 pub type SmallSide = Int where 1 <= it <= 60
 pub type Percent = Int where 0 <= it <= 100
-pub type Readings = temperatures | any_finite | extremes
+pub type Readings = temperatures | any_finite | finite_extremes | extremes
 
 pub data Sample {
   width: SmallSide,
@@ -107,6 +118,7 @@ pub fn Sample.grid(self) -> Grid {
     reading = match @readings {
       :temperatures => u16(0x4c00 + rng.below(200))
       :any_finite => any_sign | u16(rng.below(0x7c00))
+      :finite_extremes => any_sign | extremes[rng.below(extremes.size - 1)]
       :extremes => any_sign | extremes[rng.below(extremes.size)]
     }
 

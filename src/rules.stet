@@ -19,6 +19,25 @@ pub proof fn every_level_keeps_the_rules(levels: [Level], number: Int) {
   halving_keeps_the_rules(levels[0], levels[number - 1], levels[number], 1 << (number - 1))
 }
 
+// If a raster has no infinite cell, then nor has any level above it.
+pub proof fn no_level_has_an_infinity(levels: [Level], number: Int) {
+  require 0 <= number < levels.size, levels[0].kind is :implied, levels[0].has_no_infinity()
+  require every i in 1..levels.size { levels[i - 1].halves_to(levels[i]) }
+  decreases number
+  claim levels[number].has_no_infinity()
+
+  if number > 0 {
+    no_level_has_an_infinity(levels, number - 1)
+    every_level_keeps_the_rules(levels, number)
+    halving_makes_no_infinity(levels[number - 1], levels[number])
+  }
+}
+
+proof fn halving_makes_no_infinity(level: Level, next: Level) {
+  require level.has_no_infinity(), allows_each(level, next)
+  claim next.has_no_infinity()
+}
+
 // Each cell of `next` keeps all the rules about a parent of its children.
 pub spec fn allows_each(level: Level, next: Level) -> Bool {
   every y in 0..next.shape.height {
