@@ -1,10 +1,6 @@
 # Notes
 
 ## Open questions
-- **What should an infinite cell do?** The spec only names NaN as special. An infinity counts as a
-  reading, so it makes each parent above it infinite. Where +inf and -inf meet there's no mean, and
-  IEEE's NaN would hide real cells, so that parent is 0. Refusing such rasters is the other choice.
-  That 0 then counts as real data: +inf, -inf, 20 and 20 give 10, with a coverage of 4.
 - **May a raster be written while it's built?** A change is only noticed by the file's size and
   modification time. A program that has the file mapped, or that puts the time back, can change it
   unnoticed, and the pyramid then mixes old and new cells. Reading it twice to compare would catch that.
@@ -18,6 +14,8 @@
 6. My raster is never changed, and a run that fails never leaves me half a pyramid.
 7. Every byte of a saved pyramid was written by its build, once.
 8. A build never replaces a file of mine, unless it's empty or a pyramid.
+9. A build succeeds only if its raster has no infinite cell, so every cell that it saves is finite or
+   a hole.
 
 ## Other rules
 - Any NaN in the input is a hole, whatever its sign and payload. A hole is written as 0x7e00.
@@ -27,8 +25,9 @@
 - Both files have to be regular files, and not pipes.
 - An output that's the build's own raster gets that message, whatever it holds. An output that can't
   be read fails the build with 1, even if it's empty.
-- A build sets the whole pyramid's space aside first, so a disk that's too full fails it at once. On a
-  file system that can't set space aside, the build fails when the disk fills.
+- A build sets the whole pyramid's space aside first, so a disk that's too full fails it at once,
+  before any infinite cell is found. On a file system that can't set space aside, the build fails when
+  the disk fills.
 - A build fails if the raster's size or modification time changes while it's read.
 - Ctrl-C, SIGTERM or SIGHUP stops a build, which removes what it had written and ends by that signal.
   A crash, or any other signal, can leave a hidden file as large as the pyramid beside it. The next

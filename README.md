@@ -15,6 +15,11 @@ other file is left as it was, and the build exits with 2 before it looks at the 
 the output again once the new pyramid is on the disk, so only a file that takes the name in the
 moment between that and the rename can be lost.
 
+An infinity is no reading, and only NaN marks a hole. A build refuses a raster that has an infinite
+cell as a bad one, and names the first in the file's order by its column and row, which count from 0.
+An estimate refuses no infinity. A build that's refused keeps any earlier pyramid, and leaves no new
+file.
+
 ## Try it
 Build the program, make a 3 x 3 raster that has four 10s and a lonely 60, and pool it:
 
@@ -78,9 +83,10 @@ level that it gives, every parent keeps these rules, whether the 32-bit or the 6
 - It's NaN exactly when all of its children are, and is then 0x7e00.
 - Its coverage is the number of real original cells beneath it.
 - It lies between its smallest and largest present children.
-- It's their weighted mean, to within 1 part in 2,048, plus 3.1e-8, plus a millionth of the same mean
-  of their absolute values. That's about one rounding, but it doesn't always settle the last bit.
-  Infinite children give what NOTES.md says.
+- If none is infinite, it's their weighted mean, to within 1 part in 2,048, plus 3.1e-8, plus a
+  millionth of the same mean of their absolute values. That's about one rounding, but it doesn't
+  always settle the last bit.
+- It's finite or a hole, if the raster has no infinite cell.
 
 The 64-bit rule for one block gives exactly the rounding of its 64-bit mean, where no child is
 infinite. The vector loop over pairs of columns gives the same bits as the plain loop, which applies
@@ -88,6 +94,10 @@ that rule one cell at a time.
 
 These proofs are about whole levels, and a build halves a few rows at a time. That it reads the right
 rows, and that the bytes it then writes are theirs, is only tested.
+
+**Infinite cells.** A build pools none of its raster's rows that has one. When it refuses a strip of
+rows, the cell that it names is infinite, and is the first such in that strip. That this is the first
+in the whole raster, and that a 1 x 1 raster is refused, is only tested.
 
 **The counts** of levels 1 to 3 always fit their byte, in a build and in an estimate, and pooling
 never panics when its output is the right size. Nothing says that the code around it never panics.

@@ -42,7 +42,8 @@ pub spec fn Block.surrounds(self, mean: F16) -> Bool {
   (a <= x or b <= x or c <= x or d <= x) and (a >= x or b >= x or c >= x or d >= x)
 }
 
-// Whether this is near the weighted mean, or is what NOTES.md says that infinite children give.
+// Whether this is near the weighted mean. Only an estimate pools infinite children, and it saves
+// nothing.
 pub spec fn Block.averages_to(self, mean: F16) -> Bool {
   x = F64(mean.to_f32())
   match (@has(F32.infinity()), @has(-F32.infinity())) {

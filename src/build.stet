@@ -6,7 +6,8 @@
 import ./cascade { BlockSize, Cascade, Outcome }
 import ./crew
 import ./draft { Draft, times_written }
-import ./layout { Place }
+import ./infinities
+import ./layout { BadRaster, Place }
 import ./level { Level }
 import ./proofs/counts
 import ./proofs/tiling { in_ranges, offsets_after }
@@ -87,7 +88,12 @@ pub fn write_pyramid(source: RasterFile, out: Draft, cuts: Cuts) -> List<LevelTi
   places = layout.places(source.shape)
   out.reserve(layout.end_of(places))
   write_headers(source.shape, places, out)
-  if places.is_empty() { return [] }
+  if places.is_empty() {
+    var only_cell = [u8(0); 2]  // There's nothing to pool, but it may be infinite.
+    read_strip(source, 0, edit only_cell)
+    return []
+  }
+
   depth = min(cuts.band_levels, places.size)
   bands = crew.run(places[depth - 1].shape.height, out, index => {
     write_band(source, index, places[..depth], cuts, out)
@@ -170,11 +176,35 @@ fn write_band(source: RasterFile, index: Size, places: [Place], cuts: Cuts, out:
     shape = Shape { width: source.shape.width, height: min(2 * cuts.strip_pairs, bottom - top) }
     size = level.size_of(shape, :implied)
     buffer.grow_to(size, 0)
-    source.read_from(0, top, edit buffer[..size])
+    read_strip(source, top, edit buffer[..size])
     strip = Level { shape, kind: :implied, bytes: buffer[..size] }
     proof counts.a_raster_can_be_halved(strip)
+    proof infinities.none_in_rows(strip)
     top += shape.height
     if top == bottom { return cascade.finish(strip, out) }
     cascade.add(strip, out)
+  }
+}
+
+// Reads the rows from `top` down, and refuses the raster if they have an infinite cell. A wide
+// raster's strip is larger than the cache, so each piece is searched as soon as it's read.
+fn read_strip(source: RasterFile, top: Size, edit bytes: [u8]) {
+  claim if succeeds { infinities.none_before(bytes, bytes.size / 2) }
+  claim if fails BadRaster.infinite_cell(column, row) {
+    first = (row - top) * source.shape.width + column
+    column < source.shape.width
+      and infinities.is_at(bytes, first)
+      and infinities.none_before(bytes, first)
+  }
+
+  width = source.shape.width
+  for start in 0..bytes.size / 2 by strip_cells {
+    invariant infinities.none_before(bytes, start)
+
+    edit piece = bytes[2 * start..min(2 * (start + strip_cells), bytes.size)]
+    source.read_from(start % width, top + start / width, edit piece)
+    if infinities.first_in(piece) is some(index) {
+      fail BadRaster.infinite_cell((start + index) % width, top + (start + index) / width)
+    }
   }
 }

@@ -30,9 +30,7 @@ fn expect_like_model(grid: Grid, cuts: Cuts) {
     return
   }
 
-  var refusal = "none"
-  _ = built(grid, cuts) catch e { refusal = "{e}" }
-  expect refusal.starts_with("the cell at column {column}, row {row} is infinite")
+  expect built(grid, cuts) fails BadRaster.infinite_cell(column, row)
   expect_no_new_output()
 }
 
@@ -73,6 +71,16 @@ test "a lone infinity is found in any cell" {
   (width, height) = each((1, 1), (1, 37), (37, 1), (9, 19))
   grid = Sample { width, height, holes: 30, readings: :any_finite, seed: 3 }.grid()
   expect_like_model(with_infinities(grid, [each(0..width * height)]), three_bands)
+}
+
+test "an infinity is found on either side of where a wide strip is cut into pieces" {
+  width = strip_cells - 5
+  grid = Grid { width, height: 2, cells: List.filled(2 * width, u16(0x4d00)) }
+  index = each(strip_cells - 1, strip_cells, 2 * width - 1)
+  expect built(with_infinities(grid, [index]), three_bands) fails BadRaster.infinite_cell(
+    index - width,
+    1,
+  )
 }
 
 // The first is at the end of its band, and the others are at the start of theirs.

@@ -53,7 +53,8 @@ inline fn Cell.total(self) -> F64 {
   F64(if @coverage == 0 { F32(0) } else { @mean.to_f32() }) * F64(@coverage)
 }
 
-// A mean is only NaN where +inf met -inf. Those cancel, since a NaN would mark a hole.
+// A mean is only NaN where +inf met -inf. Those cancel, since a NaN would mark a hole. A build
+// refuses infinities before it pools them, but an estimate's sample may have some.
 inline fn rounded(mean: F64) -> F16 {
   claim not result.to_f32().is_nan()
 

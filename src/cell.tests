@@ -31,7 +31,7 @@ test "a small reading survives beside large ones that cancel" {
     == cell(F16.from_f32(0.001).to_f32() / 2.0, 4)
 }
 
-test "infinities are readings, and never make a hole" {
+test "the infinities in an estimate's sample never make a hole" {
   (up, down) = (cell(F32.infinity(), 1), cell(-F32.infinity(), 1))
   expect pool(up, cell(5.0, 4), hole, hole) == cell(F32.infinity(), 5)
   expect pool(hole, hole, cell(5.0, 4), down) == cell(-F32.infinity(), 5)

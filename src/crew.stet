@@ -7,15 +7,17 @@ import io
 import tasks
 import ./cascade { Outcome }
 import ./draft { Draft }
+import ./layout { BadRaster }
 
 // The shortest time from the start of one sync to the next. A small build ends before the first.
 const sync_interval = 20ms
 
 const job_finished = tasks.Notify.new()
 
-type Jobs { count: Size, started: Size = 0, finished: List<(Size, Outcome)> = [] }
+type Ending = done(Outcome) | refused(BadRaster)
+type Jobs { count: Size, started: Size = 0, finished: List<(Size, Ending)> = [] }
 
-locked port Board = Jobs { start_next, finish, are_finished, take_outcomes }
+locked port Board = Jobs { start_next, finish, are_finished, take_endings }
 
 fn Jobs.start_next(edit self) -> Size? {
   // Each job is handed out once.
@@ -30,28 +32,33 @@ fn Jobs.start_next(edit self) -> Size? {
   @started - 1
 }
 
-fn Jobs.finish(edit self, job: Size, take outcome: Outcome) { @finished.push((job, outcome)) }
+// After a refusal, no more jobs start. Every earlier one has, and goes on in case it's refused too.
+fn Jobs.finish(edit self, job: Size, take ending: Ending) {
+  if ending is :refused(_) { @count = @started }
+  @finished.push((job, ending))
+}
 
 fn Jobs.are_finished(self) -> Bool { @finished.size == @count }
 
 // No proof follows the jobs across the cores, and a skipped one would leave zeros in the draft.
-fn Jobs.take_outcomes(edit self) -> List<Outcome> {
+fn Jobs.take_endings(edit self) -> List<Ending> {
   @finished.sort_by(((job, _)) => job)
-  var outcomes = List<Outcome>()
-  for (job, outcome) in take replace(edit @finished, []) {
-    if job != outcomes.size { panic("a job was skipped or repeated") }
-    outcomes.push(outcome)
+  var endings = List<Ending>()
+  for (job, ending) in take replace(edit @finished, []) {
+    if job != endings.size { panic("a job was skipped or repeated") }
+    endings.push(ending)
   }
 
-  if outcomes.size != @count { panic("a job was skipped or repeated") }
-  outcomes
+  if endings.size != @count { panic("a job was skipped or repeated") }
+  endings
 }
 
-// Runs jobs 0 to `count - 1` on every core, and returns their outcomes in that order.
+// Runs jobs 0 to `count - 1` on every core, and returns their outcomes in that order. If any
+// refuse the raster, it fails as the first of them in that order did, whichever was quickest.
 pub fn run(
   count: Size,
   out: Draft,
-  work: concurrent fn(Size) -> Outcome fails io.Error,
+  work: concurrent fn(Size) -> Outcome fails io.Error | BadRaster,
 ) -> List<Outcome> {
   if count == 1 { return [work(0)] }
   workers = min(min(cores.count(), count), cores.most_threads)
@@ -59,16 +66,25 @@ pub fn run(
     cores.each(workers + 1, core => {
       if core == workers { return sync_until_finished(out) }
       while Board.start_next() is some(job) {
-        Board.finish(job, work(job))
+        ending = Ending.done(work(job)) catch BadRaster(problem) { Ending.refused(problem) }
+        Board.finish(job, ending)
         job_finished.wake_all()
       }
     })
 
-    Board.take_outcomes()
+    var outcomes = List<Outcome>()
+    for ending in take Board.take_endings() {
+      match take ending {
+        :done(outcome) => outcomes.push(outcome)
+        :refused(problem) => fail problem
+      }
+    }
+
+    outcomes
   }
 }
 
-// It's canceled if a job fails.
+// It's canceled if a job can't read or write.
 fn sync_until_finished(out: Draft) {
   var pause = sync_interval
   while not job_finished.wait_until(pause, () => Board.are_finished()) and not tasks.is_canceled() {

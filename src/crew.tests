@@ -37,3 +37,16 @@ test "a job that fails stops the rest, and the syncing" {
   expect io.read("out") == earlier_output.bytes
   expect Fs.files.keys() == ["out"]
 }
+
+test "the first job's refusal wins, though a later one comes sooner, and no more jobs start" {
+  simulate(only: [], () => {
+    expect draft.save("out", out => run(300, out, job => {
+      if job == 299 { panic("it started after a refusal") }
+      _ = tasks.sleep(if job == 0 { 1h } else { 1s })
+      if job <= 1 { fail BadRaster.infinite_cell(0, job) }
+      Outcome { times: [], coarsest: [] }
+    })) fails BadRaster.infinite_cell(0, 0)
+  })
+
+  expect Fs.files.is_empty()
+}

@@ -12,7 +12,11 @@ const pyramid_magic = "NDP1"
 // 1/64 of the pyramid's cells, so eight bytes there cost little, and never overflow.
 pub const last_narrow_level = 3
 
-pub type BadRaster = not_a_raster | no_cells | wrong_size(shape: Shape, file_size: Size)
+pub type BadRaster =
+  | not_a_raster
+  | no_cells
+  | wrong_size(shape: Shape, file_size: Size)
+  | infinite_cell(column: Size, row: Size)
 
 BadRaster is Shown {
   fn text(self) -> Text {
@@ -22,6 +26,9 @@ BadRaster is Shown {
       :wrong_size(shape, file_size) => {
         needed = header_size + 2 * i128(shape.width) * i128(shape.height)
         "a raster of {shape} has {needed} bytes, but this file has {file_size}"
+      }
+      :infinite_cell(column, row) => {
+        "the cell at column {column}, row {row} is infinite; mark missing data as NaN"
       }
     }
   }

@@ -137,6 +137,17 @@ test "a raster that has an infinite cell is refused, and the first is named" wit
   })
 }
 
+test "the largest readings and every NaN are accepted" with scenarios {
+  positive = [u16(0x7bff)] + List.filled_by(1023, i => u16(0x7c01 + i))
+  cells = positive + positive.map(bits => bits | 0x8000)
+  grid = Grid { width: 64, height: 32, cells }
+  with_tool(() => {
+    write_file("in", grid.raster_file())
+    expect run_command("build in out").exit_code == 0
+    expect read_file_bytes("out") == grid.pyramid_file()
+  })
+}
+
 test "a path that ends like a folder's isn't taken for a file's" with scenarios {
   with_tool(() => {
     path = each("out/", "out/.", "new/", ".")

@@ -17,6 +17,12 @@ pub proof fn is_in_range(value: F16) {
   was_tried(value.bits())
 }
 
+pub proof fn infinity_has_its_bits(bits: u16) {
+  claim (F16.from_bits(bits).to_f32().abs() == F32.infinity()) == (bits & 0x7fff == 0x7c00)
+
+  was_tried(bits)
+}
+
 // A number that's hardly above a half float isn't rounded to a higher one.
 pub proof fn stays_at_most(x: F32, limit: F16) {
   spec edge = limit.to_f32() + margin(limit.to_f32())
@@ -176,8 +182,10 @@ proof fn values_rise(low: u16, high: u16) {
 }
 
 // Half floats rise with their bits, mirror about zero, and take in what's within their margin.
+// Just two are infinite.
 fn behaves(bits: u16) -> Bool {
   value = F32.from_half_bits(bits)
+  if (value.abs() == F32.infinity()) != (bits & 0x7fff == 0x7c00) { return false }
   if bits <= 0x7c00 {
     if not (value >= 0.0 and F32.from_half_bits(bits | 0x8000) == -value) { return false }
     is_in_order = if bits == 0 { value == 0.0 } else { F32.from_half_bits(bits - 1) <= value }
