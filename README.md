@@ -123,6 +123,9 @@ panics before it saves anything if not. That a job runs the band with its number
 - What's in a built file. Whole files are compared with models byte for byte, up to a 70,001 x 70,001
   raster, whose pyramid is over 4 GiB and has counts over 2^32. That test is skipped on a disk with
   under 6 GB free.
+- Which infinite cell is named, for drawn rasters and cuts, and on 1 to 64 real threads.
+- Which outputs are replaced, for drawn contents, through a link, and for a file that comes during the
+  build.
 - A kill, a power cut or a failing disk leaves the old output or the new one, and a build whose output
   is its own raster is refused. Ctrl-C, SIGTERM and SIGHUP leave no other file behind.
 - A build fails if its raster's size or modification time changes while it's read. Other changes go
