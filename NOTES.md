@@ -1,9 +1,7 @@
 # Notes
 
 ## Open questions
-- **May a raster be written while it's built?** A change is only noticed by the file's size and
-  modification time. A program that has the file mapped, or that puts the time back, can change it
-  unnoticed, and the pyramid then mixes old and new cells. Reading it twice to compare would catch that.
+None.
 
 ## Rules that must always hold
 1. A parent is a hole (NaN) exactly when all of its children are holes.
@@ -23,12 +21,11 @@
 - A mean is the one that 64-bit floats give, rounded to the nearest half float, with ties to even.
 - A 1 by 1 raster has no coarser levels, so its pyramid is only a header. A side of 0 is refused.
 - Both files have to be regular files, and not pipes.
-- An output that's the build's own raster gets that message, whatever it holds. An output that can't
-  be read fails the build with 1, even if it's empty.
+- An output that's the build's own raster is refused as such, whatever it holds.
+- An output that can't be read fails the build with 1, even if it's empty.
 - A build sets the whole pyramid's space aside first, so a disk that's too full fails it at once,
   before any infinite cell is found. On a file system that can't set space aside, the build fails when
   the disk fills.
-- A build fails if the raster's size or modification time changes while it's read.
 - Ctrl-C, SIGTERM or SIGHUP stops a build, which removes what it had written and ends by that signal.
   A crash, or any other signal, can leave a hidden file as large as the pyramid beside it. The next
   build to that name removes it.

@@ -20,6 +20,10 @@ cell as a bad one, and names the first in the file's order by its column and row
 An estimate refuses no infinity. A build that's refused keeps any earlier pyramid, and leaves no new
 file.
 
+A raster must not be written during its build. Only a change of its size or modification time is
+noticed, and fails the build. After any other, such as a write through a memory map, the pyramid may
+mix old and new cells.
+
 ## Try it
 Build the program, make a 3 x 3 raster that has four 10s and a lonely 60, and pool it:
 
@@ -95,9 +99,9 @@ that rule one cell at a time.
 These proofs are about whole levels, and a build halves a few rows at a time. That it reads the right
 rows, and that the bytes it then writes are theirs, is only tested.
 
-**Infinite cells.** A build pools none of its raster's rows that has one. When it refuses a strip of
-rows, the cell that it names is infinite, and is the first such in that strip. That this is the first
-in the whole raster, and that a 1 x 1 raster is refused, is only tested.
+**Infinite cells.** No row that a build pools from its raster has an infinite cell. When it refuses a
+strip of rows, the cell that it names is infinite, and is the first such in that strip. That this is
+the first in the whole raster, and that an infinite 1 x 1 raster is refused, is only tested.
 
 **The counts** of levels 1 to 3 always fit their byte, in a build and in an estimate, and pooling
 never panics when its output is the right size. Nothing says that the code around it never panics.
@@ -128,9 +132,8 @@ panics before it saves anything if not. That a job runs the band with its number
   build.
 - A kill, a power cut or a failing disk leaves the old output or the new one, and a build whose output
   is its own raster is refused. Ctrl-C, SIGTERM and SIGHUP leave no other file behind.
-- A build fails if its raster's size or modification time changes while it's read. Other changes go
-  unnoticed (see NOTES.md). A disk that's too full fails it before any cell is read. Both are tried on
-  a simulated disk.
+- A build fails if its raster's size or modification time changes while it's read. A disk that's too
+  full fails it before any cell is read. Both are tried on a simulated disk.
 - What a build keeps of its finished bands takes at most 2 of each core's 15 bytes for each column.
   The rest of that figure was measured by hand.
 - Each level's time is added up over its strips and bands, and printed beside that level. On real
