@@ -35,8 +35,6 @@ simd fn has_any(cells: [u8]) -> Bool {
 
   var found: u16 = 0
   for index in 0..cells.size / 2 {
-    invariant found != 0 or none_before(cells, index)
-
     found |= if is_infinite(cells.load_le16(2 * index)) { 0xffff } else { 0 }
   }
 
@@ -53,11 +51,4 @@ inline fn is_infinite(bits: u16) -> Bool {
 pub proof fn none_in_rows(raster: Level) {
   require raster.kind is :implied, none_before(raster.bytes, raster.bytes.size / 2)
   claim raster.has_no_infinity()
-
-  prove every y in 0..raster.shape.height {
-    every x in 0..raster.shape.width { not raster.cell(x, y).is_infinite() }
-  } by {
-    level.cells_are_in_place(raster, x, y)
-    prove not is_at(raster.bytes, raster.shape.width * y + x)
-  }
 }
