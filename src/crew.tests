@@ -42,7 +42,7 @@ test "the first job's refusal wins, though a later one comes sooner, and no more
   simulate(only: [], () => {
     expect draft.save("out", out => run(300, out, job => {
       if job == 299 { panic("it started after a refusal") }
-      _ = tasks.sleep(if job == 0 { 1h } else { 1s })
+      _ = tasks.sleep(if job == 0 { 100ms } else { 15ms })
       if job <= 1 { fail BadRaster.infinite_cell(0, job) }
       Outcome { times: [], coarsest: [] }
     })) fails BadRaster.infinite_cell(0, 0)
