@@ -14,6 +14,11 @@ None.
 8. A build never replaces a file of mine, unless it's empty or a pyramid.
 9. A build succeeds only if its raster has no infinite cell, so every cell that it saves is finite or
    a hole.
+10. Each exported mean or count is exactly the pyramid's, and no reading can be mistaken for a hole.
+11. An export has exactly the cells over its window, each placed on the ground that it was pooled from.
+12. A pyramid that today's build writes is never called bad.
+13. An export changes no file. One that's refused prints nothing on standard output, and one whose
+    output is lost never exits with 0.
 
 ## Other rules
 - Any NaN in the input is a hole, whatever its sign and payload. A hole is written as 0x7e00.
@@ -29,3 +34,6 @@ None.
 - Ctrl-C, SIGTERM or SIGHUP stops a build, which removes what it had written and ends by that signal.
   A crash, or any other signal, can leave a hidden file as large as the pyramid beside it. The next
   build to that name removes it.
+- An export takes a negative level for one that the pyramid lacks, and a negative column or row for a
+  window that isn't inside the raster. A whole number that doesn't fit in 64 bits is malformed.
+- If an export's option is repeated, the last one counts.
