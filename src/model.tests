@@ -152,3 +152,14 @@ pub fn Grid.pyramid_file(self) -> List<u8> {
 
 // It begins as a pyramid does, but no build could have written it.
 pub const earlier_output = "NDP1, earlier"
+
+// Writes units / 10^places, by moving the point.
+pub fn decimal_text(units: i128, places: Int) -> Text {
+  var digits = "{units.abs()}".pad_start(places + 1, '0')
+  digits.insert(digits.size - places, ".")
+  while digits.ends_with("0") { _ = digits.pop() }
+  "{if units < 0 { "-" } else { "" }}{digits.trim_suffix(".")}"
+}
+
+// 2^-24 is 5^24 / 10^24.
+pub fn reading_text(bits: u16) -> Text { decimal_text(i128(units(bits)) * 5.pow(24), 24) }
