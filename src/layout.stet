@@ -61,6 +61,48 @@ spec fn is_raster(start: [u8], file_size: Int) -> Bool {
     and file_size == 12 + 2 * Int(start.load_le32(4)) * Int(start.load_le32(8))
 }
 
+pub type BadPyramid =
+  | not_a_pyramid
+  | no_cells
+  | wrong_size(shape: Shape, file_size: Size)
+  | wrong_level_header(number: Int)
+
+BadPyramid is Shown {
+  fn text(self) -> Text {
+    match self {
+      :not_a_pyramid => {
+        "it doesn't begin with a pyramid's {header_size}-byte {pyramid_magic} header"
+      }
+      :no_cells => "its raster's width or height is 0"
+      :wrong_size(shape, file_size) => {
+        needed = pyramid_size(shape)
+        "the pyramid of a {shape} raster has {needed} bytes, but this file has {file_size}"
+      }
+      :wrong_level_header(number) => "the header of level {number} doesn't match its raster"
+    }
+  }
+}
+
+// Returns the shape of the raster whose pyramid's file begins with `start`.
+pub fn read_pyramid_header(start: [u8], file_size: Size) -> Shape fails BadPyramid {
+  if start.size < header_size or not start.starts_with(pyramid_magic) { fail :not_a_pyramid }
+  width = Side.of(start.load_le32(4)) else fail :no_cells
+  height = Side.of(start.load_le32(8)) else fail :no_cells
+  shape = Shape { width, height }
+  if pyramid_size(shape) != file_size { fail :wrong_size(shape, file_size) }
+  shape
+}
+
+// A damaged header may give a shape that's too large for any file, and so for `places`.
+fn pyramid_size(original: Shape) -> i128 {
+  var size: i128 = header_size
+  for index, shape in original.coarser() {
+    size += header_size + i128(shape.height) * level.row_size(shape.width, counts_of(index + 1))
+  }
+
+  size
+}
+
 // Whether a build may replace a file. `start` is its first `header_size` bytes, or all that it has.
 pub fn is_replaceable(start: [u8]) -> Bool {
   claim result == (start.size == 0 or (start.size >= 4 and start[..4] == "NDP1".bytes))
