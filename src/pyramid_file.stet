@@ -1,7 +1,16 @@
 // A pyramid on disk, which is read a patch at a time.
 import io
 import ./layout { BadPyramid, Place, header_size }
+import ./level { Level }
+import ./rows { Row }
 import ./shape { Shape }
+import ./window { Window }
+
+// Up to this size, a whole row is copied sooner than its means and counts are read separately.
+const short_row_size = 1 << 13
+
+// Short rows are read this many bytes at a time, which fit in a core's cache.
+const block_size = 1 << 17
 
 pub type PyramidFile { file: io.File, pub readonly raster: Shape, pub readonly places: List<Place> }
 
@@ -24,4 +33,55 @@ fn checked(take file: io.File) -> PyramidFile {
   }
 
   PyramidFile { file, raster, places }
+}
+
+// Passes on the patch's part of each of its rows, with that row's number in the level.
+pub fn PyramidFile.each_row<E>(self, place: Place, patch: Window, visit: fn(Size, Row) fails E) {
+  require patch.right <= place.shape.width, patch.bottom <= place.shape.height
+
+  if place.row_size() <= short_row_size {
+    @read_whole_rows(place, patch, block_size / place.row_size(), visit)
+  } else {
+    @read_parts_of_rows(place, patch, visit)
+  }
+}
+
+fn PyramidFile.read_whole_rows<E>(
+  self,
+  place: Place,
+  patch: Window,
+  rows_per_read: Size,
+  visit: fn(Size, Row) fails E,
+) {
+  kind = layout.counts_of(place.number)
+  var buffer = List.filled(min(rows_per_read, patch.height()) * place.row_size(), u8(0))
+  for top in patch.top..patch.bottom by rows_per_read {
+    shape = Shape { width: place.shape.width, height: min(rows_per_read, patch.bottom - top) }
+    size = level.size_of(shape, kind)
+    @fill(place.row_start(top), edit buffer[..size])
+    strip = Level { shape, kind, bytes: buffer[..size] }
+    for y in 0..shape.height {
+      visit(top + y, strip.row(y).columns(patch.left, patch.right))
+    }
+  }
+}
+
+fn PyramidFile.read_parts_of_rows<E>(
+  self,
+  place: Place,
+  patch: Window,
+  visit: fn(Size, Row) fails E,
+) {
+  kind = layout.counts_of(place.number)
+  var means = List.filled(2 * patch.width(), u8(0))
+  var counts = List.filled(kind.size * patch.width(), u8(0))
+  for y in patch.top..patch.bottom {
+    @fill(place.row_start(y) + 2 * patch.left, edit means)
+    @fill(place.row_start(y) + 2 * place.shape.width + kind.size * patch.left, edit counts)
+    visit(y, Row { kind, means, counts })
+  }
+}
+
+fn PyramidFile.fill(self, at: Size, edit bytes: [u8]) {
+  if @file.read_at(at, edit bytes) < bytes.size { fail @file.error(:changed) }
 }

@@ -45,3 +45,36 @@ test "each byte of each level's header is checked" {
   contents[start + each(0..12)] ^= 1
   expect raster_of(contents) fails BadPyramid.wrong_level_header(number)
 }
+
+test "both ways of reading give the model's cells" (sample: Sample, picks: [u8; 6]) {
+  levels = model.pyramid(sample.grid())
+  if levels.is_empty() { return }
+  index = picks[0] % levels.size
+  (grid, coverage) = (levels[index].grid, levels[index].coverage)
+  (left, top) = (picks[1] % grid.width, picks[2] % grid.height)
+  right = left + 1 + picks[3] % (grid.width - left)
+  patch = Window { left, top, right, bottom: top + 1 + picks[4] % (grid.height - top) }
+  var expected = List<(Int, u16, Int)>(), found = List<(Int, u16, Int)>()
+  for y in top..patch.bottom {
+    for i in y * grid.width + left..y * grid.width + right {
+      expected.push((y, grid.cells[i], coverage[i]))
+    }
+  }
+
+  Fs.files["pyramid"] = sample.grid().pyramid_file()
+  source = checked(io.open("pyramid"))
+  place = source.places[index]
+  if each(true, false) {
+    source.read_whole_rows(place, patch, 1 + picks[5] % 4, (y, row) => add_row(edit found, y, row))
+  } else {
+    source.read_parts_of_rows(place, patch, (y, row) => add_row(edit found, y, row))
+  }
+
+  expect found == expected
+}
+
+fn add_row(edit cells: List<(Int, u16, Int)>, y: Int, row: Row) {
+  for x in 0..row.width() {
+    cells.push((y, row.cell(x).mean.bits(), row.cell(x).coverage))
+  }
+}

@@ -1,0 +1,28 @@
+// A rectangle of the cells of a raster, or of one level.
+import ./shape { Shape }
+
+pub type Edge = Int where 0 <= it <= 0xffff_ffff
+
+// `right` and `bottom` are just past the last column and row.
+pub data Window { left: Edge, top: Edge, right: Edge, bottom: Edge }
+  where left < right and top < bottom
+
+pub fn Window.whole(shape: Shape) -> Window {
+  Window { left: 0, top: 0, right: shape.width, bottom: shape.height }
+}
+
+pub fn Window.width(self) -> Size { @right - @left }
+pub fn Window.height(self) -> Size { @bottom - @top }
+
+// Cuts the window into patches of at most `most` cells, in the file's order. Each is some of its
+// rows, or a part of one row.
+pub fn Window.each_patch<E>(self, most: Size, visit: fn(Window) fails E) {
+  require most >= 1
+
+  rows = max(most / @width(), 1)
+  for top in @top..@bottom by rows {
+    for left in @left..@right by most {
+      visit(Window { left, top, right: min(left + most, @right), bottom: min(top + rows, @bottom) })
+    }
+  }
+}
