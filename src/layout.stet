@@ -66,6 +66,7 @@ pub type BadPyramid =
   | no_cells
   | wrong_size(shape: Shape, file_size: Size)
   | wrong_level_header(number: Int)
+  | damaged_cell(number: Int, column: Size, row: Size)
 
 BadPyramid is Shown {
   fn text(self) -> Text {
@@ -76,9 +77,12 @@ BadPyramid is Shown {
       :no_cells => "its raster's width or height is 0"
       :wrong_size(shape, file_size) => {
         needed = pyramid_size(shape)
-        "the pyramid of a {shape} raster has {needed} bytes, but this file has {file_size}"
+        "a raster of {shape} has a pyramid of {needed} bytes, but this file has {file_size}"
       }
       :wrong_level_header(number) => "the header of level {number} doesn't match its raster"
+      :damaged_cell(number, column, row) => {
+        "the cell at column {column}, row {row} of level {number} is damaged"
+      }
     }
   }
 }

@@ -6,6 +6,7 @@ import system
 import ./build
 import ./draft
 import ./estimate
+import ./export
 import ./layout
 import ./raster_file
 import ./report
@@ -14,6 +15,7 @@ import ./report
 type Command =
   | build(raster: cli.File, pyramid: cli.File)  // write every coarser level, with its coverage
   | estimate(raster: cli.File)  // predict each level's time from a sample, and write nothing
+  | export(pyramid: cli.File, export.Options)  // print a level as an Esri ASCII grid
 
 Command is cli.Cli
 
@@ -54,6 +56,7 @@ fn run(command: Command) -> u8 {
   match command {
     :build(raster, pyramid) => build_file(raster.path(), pyramid.path())
     :estimate(raster) => estimate_file(raster.path())
+    :export(pyramid, options) => export.print(pyramid.path(), options)
   } catch e {
     return match e {
       OutputIsInput(_) => report_error(2, "the pyramid would overwrite its own raster")
@@ -61,6 +64,8 @@ fn run(command: Command) -> u8 {
         report_error(2, "{output.name} isn't a pyramid, so it won't be replaced")
       }
       layout.BadRaster(problem) => report_error(1, "bad raster: {problem}")
+      layout.BadPyramid(problem) => report_error(1, "bad pyramid: {problem}")
+      export.Missing(problem) => report_error(2, "{problem}")
       io.Error(problem) if problem.reason is :canceled => 1  // A signal needs no message.
       io.Error(problem) => report_error(1, problem.unquoted())
     }
@@ -71,6 +76,9 @@ fn run(command: Command) -> u8 {
 
 fn main() -> u8 {
   command = cli.read<Command>("pyramid") catch e { return cli.report(e) }
+
+  // An export has nothing to clean up, so a signal may end it at once.
+  if command is :export(_, _) { return run(command) }
 
   // A signal cancels the work, so that its draft is removed, and only then ends the program.
   (exit_code, received) =

@@ -1,4 +1,5 @@
 // These tests run the real main on a simulated machine.
+import codec
 import server/scenarios {
   CommandResult, check_all_or_nothing, check_concurrent, read_file, read_file_bytes, run_command,
   main_host, start_command, wait, write_file,
@@ -317,4 +318,102 @@ test "whatever fails, the output is the old one or the new one" with scenarios {
 
 test "two builds to one file act as if one ran after the other" with scenarios {
   with_tool(() => check_concurrent("build sea out", "build land out"))
+}
+
+// The pyramid of an 11 x 7 raster.
+const sea_hex = """
+  4e4450310b00000007000000
+  060000000400000001000000
+  154c414c6d4c664c007e6d4c040401020002
+  1d4c444c434c2d4c7a4c007e040304020300
+  007e734b484c4e4c534c734c000104040102
+  264b007e164c204c4a4c4d4c010002010201
+  030000000200000001000000
+  2c4c4b4c754c0f0905
+  4c4b3d4c5a4c020b06
+  020000000100000001000000314c664c250b
+  0100000001000000080000003d4c3000000000000000
+  """
+
+fn sea_pyramid() -> List<u8> {
+  codec.from_hex(sea_hex.replace("\n", "")) else panic("it's hex")
+}
+
+// Runs an export on a machine that has that pyramid, and two damaged copies.
+fn expect_export(arguments: Str, expected: CommandResult) {
+  with_tool(() => {
+    var damaged = sea_pyramid()
+    (damaged[59], damaged[61]) = (3, 0x7c)  // In level 1, these are cells (5, 1) and (0, 2).
+    write_file("sea.ndp", sea_pyramid())
+    write_file("old.ndp", damaged)
+    write_file("cut.ndp", sea_pyramid()[..165])
+    expect run_command("export {arguments}") == expected
+  })
+}
+
+fn printed(lines: Str) -> CommandResult { CommandResult { stdout: "{lines}\n" } }
+
+fn damaged_at(column: Int, row: Int, level: Int) -> CommandResult {
+  refusal(1, "bad pyramid: the cell at column {column}, row {row} of level {level} is damaged")
+}
+
+test "a level is exported whole" with scenarios {
+  expect_export("sea.ndp --level 1", printed("""
+    ncols 6
+    nrows 4
+    xllcorner 0
+    yllcorner -8
+    cellsize 2
+    NODATA_value -99999
+    16.328125 17.015625 17.703125 17.59375 -99999 17.703125
+    16.453125 17.0625 17.046875 16.703125 17.90625 -99999
+    -99999 14.8984375 17.125 17.21875 17.296875 17.796875
+    14.296875 -99999 16.34375 16.5 17.15625 17.203125
+    """))
+}
+
+test "an export of a build's pyramid matches the model's" (sample: Sample, pick: u8)
+    with scenarios {
+  grid = sample.grid()
+  if grid.first_infinity() is not none or grid.cells.size == 1 { return }
+  request = model.Request { level: 1 + pick % model.pyramid(grid).size }
+  with_tool(() => {
+    write_file("in", grid.raster_file())
+    expect run_command("build in out").exit_code == 0
+    expect run_command("export out {request.arguments()}")
+      == CommandResult { stdout: grid.exported(request) }
+  })
+}
+
+test "a file that can't be read, or isn't a pyramid, is refused before its level" with scenarios {
+  (file, message) = each(
+    ("missing", "missing: no such file or folder"),
+    ("sea", "bad pyramid: it doesn't begin with a pyramid's 12-byte NDP1 header"),
+    (
+      "cut.ndp",
+      "bad pyramid: a raster of 11 x 7 has a pyramid of 166 bytes, but this file has 165",
+    ),
+  )
+  expect_export("{file} --level {each(1, 9)}", refusal(1, message))
+}
+
+test "a level that the pyramid lacks is refused" with scenarios {
+  level = each(0, 5, -1, Int.max_value(), Int.min_value())
+  expect_export("old.ndp --level {level}", refusal(2, "there's no level {level} in this pyramid"))
+}
+
+test "the first damaged cell is named, and other levels are still exported" with scenarios {
+  if each(true, false) {
+    return expect_export("old.ndp --level 1", damaged_at(5, 1, 1))
+  }
+
+  expect_export("old.ndp --level 4", printed("""
+    ncols 1
+    nrows 1
+    xllcorner 0
+    yllcorner -16
+    cellsize 16
+    NODATA_value -99999
+    16.953125
+    """))
 }

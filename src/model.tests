@@ -163,3 +163,27 @@ pub fn decimal_text(units: i128, places: Int) -> Text {
 
 // 2^-24 is 5^24 / 10^24.
 pub fn reading_text(bits: u16) -> Text { decimal_text(i128(units(bits)) * 5.pow(24), 24) }
+
+// The options of an export.
+pub data Request { level: Int }
+
+pub fn Request.arguments(self) -> Text { "--level {@level}" }
+
+// What an export of this raster's pyramid prints.
+pub fn Grid.exported(self, request: Request) -> Text {
+  (level, side) = (pyramid(self)[request.level - 1], 2.pow(request.level))
+  var lines: List<Text> = [
+    "ncols {level.grid.width}",
+    "nrows {level.grid.height}",
+    "xllcorner 0",
+    "yllcorner {-level.grid.height * side}",
+    "cellsize {side}",
+    "NODATA_value -99999",
+  ]
+
+  for row in level.grid.cells.chunks(level.grid.width) {
+    lines.push(row.map(bits => if is_nan(bits) { "-99999" } else { reading_text(bits) }).join(" "))
+  }
+
+  lines.join("\n") + "\n"
+}

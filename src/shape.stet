@@ -37,3 +37,9 @@ pub fn Shape.coarser(self) -> List<Shape> {
 
   shapes
 }
+
+// How many cells of a raster of this shape lie beneath cell (x, y) of level `number`.
+pub fn Shape.cells_beneath(self, number: Int, x: Size, y: Size) -> i128 {
+  span = 1 << number
+  i128(min(span, @width - x * span)) * min(span, @height - y * span)
+}

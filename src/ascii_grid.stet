@@ -1,0 +1,51 @@
+// The text of an Esri ASCII grid of some of a level's cells.
+import ./cell { Cell }
+import ./decimals
+import ./layout { BadPyramid, Place }
+import ./rows { Row }
+import ./shape { Shape }
+import ./window { Window }
+
+// No half float is this low.
+const no_data = "-99999"
+
+// `cells` is in the level's own columns and rows.
+pub data AsciiGrid { raster: Shape, level: Place, cells: Window }
+
+pub fn AsciiGrid.header(self) -> Text {
+  """
+    ncols {@cells.width()}
+    nrows {@cells.height()}
+    xllcorner {@cells.left << @level.number}
+    yllcorner {-(@cells.bottom << @level.number)}
+    cellsize {1 << @level.number}
+    NODATA_value {no_data}
+
+    """
+}
+
+// Fails at the first damaged cell of a part of row y, which begins at column `left`.
+pub fn AsciiGrid.check_row(self, left: Size, y: Size, row: Row) fails BadPyramid {
+  for index in 0..row.width() {
+    if is_damaged(row.cell(index), @raster.cells_beneath(@level.number, left + index, y)) {
+      fail :damaged_cell(@level.number, left + index, y)
+    }
+  }
+}
+
+// A count of 2^63 or more is read as a negative one.
+fn is_damaged(cell: Cell, beneath: i128) -> Bool {
+  mean = cell.mean.to_f32()
+  if mean.is_nan() { return cell.coverage != 0 }
+  not mean.is_finite() or not (1 <= cell.coverage <= beneath)
+}
+
+// Adds a part of row y, which begins at column `left`, unless it's damaged.
+pub fn AsciiGrid.add_row(self, edit text: Text, left: Size, y: Size, row: Row) fails BadPyramid {
+  @check_row(left, y, row)
+  for index in 0..row.width() {
+    cell = row.cell(index)
+    if cell.coverage == 0 { text.add(no_data) } else { decimals.add_reading(edit text, cell.mean) }
+    text.push(if left + index + 1 == @cells.right { '\n' } else { ' ' })
+  }
+}

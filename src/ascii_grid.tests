@@ -1,0 +1,38 @@
+import ./layout
+
+const nan: u16 = 0x7e00
+const ten: u16 = 0x4900
+
+// The text of the last cell of level 4 of a 19 x 21 raster, which has 3 x 5 cells beneath it.
+fn corner_text(mean: u16, count: u64) -> Text {
+  raster = Shape { width: 19, height: 21 }
+  level = layout.places(raster)[3]
+  grid = AsciiGrid { raster, level, cells: Window.whole(level.shape) }
+  (means, counts) = (mean.le_bytes(), count.le_bytes())
+  var text = ""
+  grid.add_row(edit text, 1, 1, Row { kind: :wide, means, counts })
+  text
+}
+
+test "each kind of damage is refused" {
+  (mean, count) = each<(u16, u64)>(
+    (0x7c00, 1),
+    (0xfc00, 1),
+    (0x7c00, 0),
+    (nan, 1),
+    (nan, 1 << 63),
+    (ten, 0),
+    (0, 0),
+    (ten, 16),
+    (ten, (1 << 32) + 1),
+    (ten, (1 << 63) + 1),
+  )
+  expect corner_text(mean, count) fails BadPyramid.damaged_cell(4, 1, 1)
+}
+
+expect corner_text(ten, 1) == "10\n"
+expect corner_text(ten, 15) == "10\n"
+
+test "any NaN is a hole" {
+  expect corner_text(each<u16>(nan, 0x7c01, 0xfe00, 0xffff), 0) == "-99999\n"
+}
