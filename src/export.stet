@@ -8,18 +8,26 @@ import ./shape { Shape }
 import ./window { Window }
 
 pub data Options {
-  level: Int,  // the level, numbered as in a build's report
+  level: Int?,    // the level, numbered as in a build's report
+  fit: Fit?,      // or the finest level whose export has at most N columns and N rows
+  window: Area?,  // a part of the raster, in its own cells, from 0 at the top left
+} where (level is none) != (fit is none), "exactly one of --level and --fit is needed"
+
+pub Options is cli.Cli {
+  level as "--level N", fit as "--fit N", window as "--window COLUMN ROW WIDTH HEIGHT"
 }
 
-pub Options is cli.Cli { level as "--level N" }
+type Fit = Int where it >= 1, "has to be at least 1"
+type Area = (Int, Int, Int, Int) where it.2 >= 1 and it.3 >= 1, "can't be empty"
 
 // What the options ask for that the pyramid doesn't have.
-pub type Missing = level(number: Int)
+pub type Missing = level(number: Int) | window(raster: Shape)
 
 Missing is Shown {
   fn text(self) -> Text {
     match self {
       :level(number) => "there's no level {number} in this pyramid"
+      :window(raster) => "the window isn't inside the {raster} raster"
     }
   }
 }
@@ -34,8 +42,19 @@ pub fn print(path: Path, options: Options) {
 }
 
 fn choose_grid(raster: Shape, places: [Place], options: Options) -> AsciiGrid fails Missing {
-  level = places.first_where(place => place.number == options.level) else fail :level(options.level)
-  AsciiGrid { raster, level, cells: Window.whole(level.shape) }
+  // Any pyramid that has level 1 has one that fits, since its top is a single cell.
+  var number = options.level else 1
+  if not (1 <= number <= places.size) { fail :level(number) }
+  window = window_of(raster, options.window) else fail :window(raster)
+  if options.fit is some(most) { number = window.finest_level_within(most) }
+  AsciiGrid { raster, level: places[number - 1], cells: window.above(number) }
+}
+
+// Returns none unless the area is wholly inside the raster.
+fn window_of(raster: Shape, area: Area?) -> Window? {
+  (left, top, width, height) = area else return Window.whole(raster)
+  if not (0 <= left <= raster.width - width and 0 <= top <= raster.height - height) { return none }
+  Window { left, top, right: left + width, bottom: top + height }
 }
 
 // The cells are read twice, since damage in the last has to stop the first from being printed.

@@ -372,11 +372,13 @@ test "a level is exported whole" with scenarios {
     """))
 }
 
-test "an export of a build's pyramid matches the model's" (sample: Sample, pick: u8)
-    with scenarios {
+test "an export of a build's pyramid matches the model's" (
+  sample: Sample,
+  drawn: model.DrawnRequest,
+) with scenarios {
   grid = sample.grid()
   if grid.first_infinity() is not none or grid.cells.size == 1 { return }
-  request = model.Request { level: 1 + pick % model.pyramid(grid).size }
+  request = drawn.on(grid)
   with_tool(() => {
     write_file("in", grid.raster_file())
     expect run_command("build in out").exit_code == 0
@@ -416,4 +418,69 @@ test "the first damaged cell is named, and other levels are still exported" with
     NODATA_value -99999
     16.953125
     """))
+}
+
+test "damage outside the window is ignored, and is named in the level's own columns and rows"
+    with scenarios {
+  (window, expected) = each(
+    ("10 3 1 1", damaged_at(5, 1, 1)),
+    ("1 2 9 5", damaged_at(0, 2, 1)),
+    (
+      "9 3 1 2",
+      printed("""
+        ncols 1
+        nrows 2
+        xllcorner 8
+        yllcorner -6
+        cellsize 2
+        NODATA_value -99999
+        17.90625
+        17.296875
+        """),
+    ),
+  )
+  expect_export("old.ndp --level 1 --window {window}", expected)
+}
+
+test "a window that isn't wholly inside the raster is refused, before any damage" with scenarios {
+  most = Int.max_value()
+  window = each(
+    "8 4 3 4",
+    "0 0 12 7",
+    "11 0 1 1",
+    "0 7 1 1",
+    "-1 0 2 2",
+    "0 -1 2 2",
+    "{most} {most} {most} {most}",
+    "1 1 {most} 1",
+  )
+  expect_export(
+    "{each("sea.ndp --level 1", "old.ndp --fit 9")} --window {window}",
+    refusal(2, "the window isn't inside the 11 x 7 raster"),
+  )
+}
+
+test "a single cell has no level to export, whatever the window" with scenarios {
+  with_tool(() => {
+    write_file("one", sample_grid(1, 1).pyramid_file())
+    expect run_command("export one {each("--level 1", "--fit 3", "--fit 1 --window 5 5 1 1")}")
+      == refusal(2, "there's no level 1 in this pyramid")
+  })
+}
+
+test "a malformed option is refused before the file is looked at" with scenarios {
+  (options, message) = each(
+    ("--window 0 0 1 1", "exactly one of --level and --fit is needed"),
+    ("--level 1 --fit 1", "exactly one of --level and --fit is needed"),
+    ("--level 1.0", "--level has to be an integer"),
+    ("--fit 0", "--fit: has to be at least 1"),
+    ("--fit 1 --window 0 0 0 1", "--window: can't be empty"),
+    ("--fit 1 --window 0 0 1 -1", "--window: can't be empty"),
+    ("--fit 1 --window 0 0 1", "--window needs a value"),
+  )
+  with_tool(() => {
+    result = run_command("export missing {options}")
+    expect result.exit_code == 2 and result.stdout == ""
+    expect result.stderr.contains(message)
+  })
 }

@@ -164,25 +164,76 @@ pub fn decimal_text(units: i128, places: Int) -> Text {
 // 2^-24 is 5^24 / 10^24.
 pub fn reading_text(bits: u16) -> Text { decimal_text(i128(units(bits)) * 5.pow(24), 24) }
 
-// The options of an export.
-pub data Request { level: Int }
+// The options of an export. The window is a column, a row, a width and a height.
+pub data Request { choice: Choice, window: (Int, Int, Int, Int) }
+pub type Choice = level(Int) | fit(Int)
 
-pub fn Request.arguments(self) -> Text { "--level {@level}" }
+pub fn Request.arguments(self) -> Text {
+  choice = match @choice {
+    :level(number) => "--level {number}"
+    :fit(most) => "--fit {most}"
+  }
+
+  "{choice} --window {@window.0} {@window.1} {@window.2} {@window.3}"
+}
+
+// Any request that a raster of more than one cell allows.
+pub data DrawnRequest { is_fit: Bool, number: u8, window: [u8; 4] }
+
+pub fn DrawnRequest.on(self, grid: Grid) -> Request {
+  (column, row) = (@window[0] % grid.width, @window[1] % grid.height)
+  width = grid.width - column - @window[2] % (grid.width - column)
+  height = grid.height - row - @window[3] % (grid.height - row)
+  Request {
+    choice: if @is_fit { :fit(1 + @number % 12) } else { :level(1 + @number % pyramid(grid).size) },
+    window: (column, row, width, height),
+  }
+}
+
+// The columns or rows of a level that have any of these of the raster's beneath them.
+fn over(first: Int, count: Int, number: Int) -> List<Int> {
+  var found = List<Int>()
+  for index in first..first + count { found.push_unique(index / 2.pow(number)) }
+  found
+}
+
+fn Request.level_number(self) -> Int {
+  (column, row, width, height) = @window
+  match @choice {
+    :level(number) => number
+    :fit(most) => {
+      List
+          .filled_by(32, index => index + 1)
+          .first_where(
+            n => over(column, width, n).size <= most and over(row, height, n).size <= most
+          )
+        else panic("level 32 has one cell")
+    }
+  }
+}
 
 // What an export of this raster's pyramid prints.
 pub fn Grid.exported(self, request: Request) -> Text {
-  (level, side) = (pyramid(self)[request.level - 1], 2.pow(request.level))
+  (column, row, width, height) = request.window
+  number = request.level_number()
+  (level, side) = (pyramid(self)[number - 1], 2.pow(number))
+  (columns, rows) = (over(column, width, number), over(row, height, number))
   var lines: List<Text> = [
-    "ncols {level.grid.width}",
-    "nrows {level.grid.height}",
-    "xllcorner 0",
-    "yllcorner {-level.grid.height * side}",
+    "ncols {columns.size}",
+    "nrows {rows.size}",
+    "xllcorner {columns[0] * side}",
+    "yllcorner {-(rows[0] + rows.size) * side}",
     "cellsize {side}",
     "NODATA_value -99999",
   ]
 
-  for row in level.grid.cells.chunks(level.grid.width) {
-    lines.push(row.map(bits => if is_nan(bits) { "-99999" } else { reading_text(bits) }).join(" "))
+  for y in rows {
+    values: List<Text> = columns.map(x => {
+      bits = level.grid.cells[y * level.grid.width + x]
+      if is_nan(bits) { "-99999" } else { reading_text(bits) }
+    })
+
+    lines.push(values.join(" "))
   }
 
   lines.join("\n") + "\n"

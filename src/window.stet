@@ -14,6 +14,25 @@ pub fn Window.whole(shape: Shape) -> Window {
 pub fn Window.width(self) -> Size { @right - @left }
 pub fn Window.height(self) -> Size { @bottom - @top }
 
+// The cells of level `number` that have any of this window of the raster beneath them.
+pub fn Window.above(self, number: Int) -> Window {
+  Window {
+    left: @left >> number,
+    top: @top >> number,
+    right: ((@right - 1) >> number) + 1,
+    bottom: ((@bottom - 1) >> number) + 1,
+  }
+}
+
+// The first level that has at most this many columns, and as many rows, over the window.
+pub fn Window.finest_level_within(self, most: Int) -> Int {
+  require most >= 1
+
+  var number = 1
+  while @above(number).width() > most or @above(number).height() > most { number += 1 }
+  number
+}
+
 // Cuts the window into patches of at most `most` cells, in the file's order. Each is some of its
 // rows, or a part of one row.
 pub fn Window.each_patch<E>(self, most: Size, visit: fn(Window) fails E) {

@@ -21,3 +21,10 @@ test "the patches have each cell once, in the file's order" (
 
   expect cells == window.cells()
 }
+
+test "a window that straddles the middle of the largest raster only fits one cell at the top" {
+  window = Window { left: (1 << 31) - 1, top: 0, right: (1 << 31) + 1, bottom: 1 }
+  expect window.finest_level_within(2) == 1
+  expect window.finest_level_within(1) == 32
+  expect window.above(32) == Window { left: 0, top: 0, right: 1, bottom: 1 }
+}
