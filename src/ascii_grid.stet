@@ -1,6 +1,6 @@
 // The text of an Esri ASCII grid of some of a level's cells.
 import ./cell { Cell }
-import ./decimals
+import ./decimals { MapNumber }
 import ./layout { BadPyramid, Place }
 import ./rows { Row }
 import ./shape { Shape }
@@ -9,16 +9,20 @@ import ./window { Window }
 // No half float is this low.
 const no_data = "-99999"
 
+// The map coordinates of the raster's top left corner, and the side of its cells.
+pub data Ground { west: MapNumber, north: MapNumber, side: MapNumber }
+
 // `cells` is in the level's own columns and rows.
-pub data AsciiGrid { raster: Shape, level: Place, cells: Window }
+pub data AsciiGrid { raster: Shape, level: Place, cells: Window, ground: Ground }
 
 pub fn AsciiGrid.header(self) -> Text {
+  side = @ground.side.units * (1 << @level.number)
   """
     ncols {@cells.width()}
     nrows {@cells.height()}
-    xllcorner {@cells.left << @level.number}
-    yllcorner {-(@cells.bottom << @level.number)}
-    cellsize {1 << @level.number}
+    xllcorner {MapNumber { units: @ground.west.units + @cells.left * side }}
+    yllcorner {MapNumber { units: @ground.north.units - @cells.bottom * side }}
+    cellsize {MapNumber { units: side }}
     NODATA_value {no_data}
 
     """

@@ -3,11 +3,19 @@ import ./layout
 const nan: u16 = 0x7e00
 const ten: u16 = 0x4900
 
+fn ground_at(west: i128, north: i128, side: i128) -> Ground {
+  Ground {
+    west: MapNumber { units: west },
+    north: MapNumber { units: north },
+    side: MapNumber { units: side },
+  }
+}
+
 // The text of the last cell of level 4 of a 19 x 21 raster, which has 3 x 5 cells beneath it.
 fn corner_text(mean: u16, count: u64) -> Text {
   raster = Shape { width: 19, height: 21 }
   level = layout.places(raster)[3]
-  grid = AsciiGrid { raster, level, cells: Window.whole(level.shape) }
+  grid = AsciiGrid { raster, level, cells: Window.whole(level.shape), ground: ground_at(0, 0, 1) }
   (means, counts) = (mean.le_bytes(), count.le_bytes())
   var text = ""
   grid.add_row(edit text, 1, 1, Row { kind: :wide, means, counts })
@@ -35,4 +43,16 @@ expect corner_text(ten, 15) == "10\n"
 
 test "any NaN is a hole" {
   expect corner_text(each<u16>(nan, 0x7c01, 0xfe00, 0xffff), 0) == "-99999\n"
+}
+
+test "the largest cell on the largest scale is still placed exactly" {
+  (raster, most) = (Shape { width: 1, height: 0xffff_ffff }, i128(10.pow(18)) * 10.pow(9) - 1)
+  level = layout.places(raster)[31]
+  ground = ground_at(most, -most, most)
+  grid = AsciiGrid { raster, level, cells: Window.whole(level.shape), ground }
+  expect grid.header().lines()[2..5] == [
+    "xllcorner 999999999.999999999999999999",
+    "yllcorner -4294967296999999999.999999995705032703",
+    "cellsize 4294967295999999999.999999995705032704",
+  ]
 }

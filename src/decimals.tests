@@ -20,3 +20,33 @@ test "every reading is written as the model writes it, and none as a hole is" {
     }
   }
 }
+
+fn rewritten(text: Str) -> Text? { MapNumber.parse(text).map(number => "{number}") }
+
+test "a map number is written back without its needless zeros" {
+  (given, written) = each(
+    ("0", "0"),
+    ("-0.000", "0"),
+    ("090.0", "90"),
+    ("-0.50", "-0.5"),
+    ("100.0100", "100.01"),
+    ("0.000000000000000001", "0.000000000000000001"),
+    ("-999999999.999999999999999999", "-999999999.999999999999999999"),
+  )
+  expect rewritten(given) == written
+}
+
+test "a malformed map number is refused" {
+  for text in [
+    "", "-", "--1", "+1", "1.", ".5", "-.5", "1.-5", "1.+5", "1.2.3", "1e3", " 1", "1_0",
+  ] {
+    expect rewritten(text) is none
+  }
+
+  expect rewritten(each("1000000000", "0000000001", "0.0000000000000000000")) is none
+}
+
+test "a map number is written as the model writes it" (high: Int, low: Int, zeros: u8) {
+  units = (i128(high) * low / 10.pow(zeros % 19)) * 10.pow(zeros % 19)
+  expect "{MapNumber { units }}" == model.decimal_text(units, 18)
+}

@@ -1,24 +1,39 @@
 // Prints a level of a pyramid for a GIS.
 import cli
 import io
-import ./ascii_grid { AsciiGrid }
+import ./ascii_grid { AsciiGrid, Ground }
+import ./decimals { MapNumber }
 import ./layout { Place }
 import ./pyramid_file { PyramidFile }
 import ./shape { Shape }
 import ./window { Window }
 
 pub data Options {
-  level: Int?,    // the level, numbered as in a build's report
-  fit: Fit?,      // or the finest level whose export has at most N columns and N rows
+  level: Int?,  // the level, numbered as in a build's report
+  fit: Fit?,  // or the finest level whose export has at most N columns and N rows
   window: Area?,  // a part of the raster, in its own cells, from 0 at the top left
+  place: Placement = ("0", "0", "1"),  // the raster's top left corner, and its cells' side
 } where (level is none) != (fit is none), "exactly one of --level and --fit is needed"
 
 pub Options is cli.Cli {
-  level as "--level N", fit as "--fit N", window as "--window COLUMN ROW WIDTH HEIGHT"
+  level as "--level N",
+  fit as "--fit N",
+  window as "--window COLUMN ROW WIDTH HEIGHT",
+  place as "--place WEST NORTH SIZE"
 }
 
 type Fit = Int where it >= 1, "has to be at least 1"
 type Area = (Int, Int, Int, Int) where it.2 >= 1 and it.3 >= 1, "can't be empty"
+
+type Placement = (Text, Text, Text)
+  where ground_of(it) is not none,
+    "takes decimals of up to 9 digits and 18 places, and a SIZE above 0"
+
+fn ground_of(words: (Text, Text, Text)) -> Ground? {
+  (west, north) = (try MapNumber.parse(words.0), try MapNumber.parse(words.1))
+  side = try MapNumber.parse(words.2)
+  if side.units > 0 { Ground { west, north, side } } else { none }
+}
 
 // What the options ask for that the pyramid doesn't have.
 pub type Missing = level(number: Int) | window(raster: Shape)
@@ -47,7 +62,8 @@ fn choose_grid(raster: Shape, places: [Place], options: Options) -> AsciiGrid fa
   if not (1 <= number <= places.size) { fail :level(number) }
   window = window_of(raster, options.window) else fail :window(raster)
   if options.fit is some(most) { number = window.finest_level_within(most) }
-  AsciiGrid { raster, level: places[number - 1], cells: window.above(number) }
+  ground = ground_of(options.place) else panic("a Placement has been checked")
+  AsciiGrid { raster, level: places[number - 1], cells: window.above(number), ground }
 }
 
 // Returns none unless the area is wholly inside the raster.

@@ -477,10 +477,30 @@ test "a malformed option is refused before the file is looked at" with scenarios
     ("--fit 1 --window 0 0 0 1", "--window: can't be empty"),
     ("--fit 1 --window 0 0 1 -1", "--window: can't be empty"),
     ("--fit 1 --window 0 0 1", "--window needs a value"),
+    ("--fit 1 --place 0 0 0.0", "--place: takes decimals"),
+    ("--fit 1 --place 0 0 -1", "--place: takes decimals"),
+    ("--fit 1 --place 1e3 0 1", "--place: takes decimals"),
+    ("--fit 1 --place 0 .5 1", "--place: takes decimals"),
   )
   with_tool(() => {
     result = run_command("export missing {options}")
     expect result.exit_code == 2 and result.stdout == ""
     expect result.stderr.contains(message)
   })
+}
+
+test "a window is fitted, and placed on the map" with scenarios {
+  expect_export(
+    "sea.ndp --fit 2 --window 3 1 4 4 --place -180 90.0 0.004166666666666667",
+    printed("""
+      ncols 2
+      nrows 2
+      xllcorner -180
+      yllcorner 89.966666666666666664
+      cellsize 0.016666666666666668
+      NODATA_value -99999
+      16.6875 17.171875
+      14.59375 16.953125
+      """),
+  )
 }

@@ -164,8 +164,9 @@ pub fn decimal_text(units: i128, places: Int) -> Text {
 // 2^-24 is 5^24 / 10^24.
 pub fn reading_text(bits: u16) -> Text { decimal_text(i128(units(bits)) * 5.pow(24), 24) }
 
-// The options of an export. The window is a column, a row, a width and a height.
-pub data Request { choice: Choice, window: (Int, Int, Int, Int) }
+// The options of an export. The window is a column, a row, a width and a height. The place is
+// in units of 10^-18.
+pub data Request { choice: Choice, window: (Int, Int, Int, Int), place: [i128; 3] }
 pub type Choice = level(Int) | fit(Int)
 
 pub fn Request.arguments(self) -> Text {
@@ -174,19 +175,27 @@ pub fn Request.arguments(self) -> Text {
     :fit(most) => "--fit {most}"
   }
 
-  "{choice} --window {@window.0} {@window.1} {@window.2} {@window.3}"
+  words: List<Text> = [
+    choice,
+    "--window {@window.0} {@window.1} {@window.2} {@window.3}",
+    "--place {@place.map(units => decimal_text(units, 18)).join(" ")}",
+  ]
+
+  words.join(" ")
 }
 
 // Any request that a raster of more than one cell allows.
-pub data DrawnRequest { is_fit: Bool, number: u8, window: [u8; 4] }
+pub data DrawnRequest { is_fit: Bool, number: u8, window: [u8; 4], place: [i32; 3], scale: u8 }
 
 pub fn DrawnRequest.on(self, grid: Grid) -> Request {
   (column, row) = (@window[0] % grid.width, @window[1] % grid.height)
   width = grid.width - column - @window[2] % (grid.width - column)
   height = grid.height - row - @window[3] % (grid.height - row)
+  scale: i128 = 10.pow(@scale % 18)
   Request {
     choice: if @is_fit { :fit(1 + @number % 12) } else { :level(1 + @number % pyramid(grid).size) },
     window: (column, row, width, height),
+    place: [@place[0] * scale, @place[1] * scale, (Int(@place[2]).abs() + 1) * scale],
   }
 }
 
@@ -216,14 +225,14 @@ fn Request.level_number(self) -> Int {
 pub fn Grid.exported(self, request: Request) -> Text {
   (column, row, width, height) = request.window
   number = request.level_number()
-  (level, side) = (pyramid(self)[number - 1], 2.pow(number))
+  (level, side) = (pyramid(self)[number - 1], request.place[2] * 2.pow(number))
   (columns, rows) = (over(column, width, number), over(row, height, number))
   var lines: List<Text> = [
     "ncols {columns.size}",
     "nrows {rows.size}",
-    "xllcorner {columns[0] * side}",
-    "yllcorner {-(rows[0] + rows.size) * side}",
-    "cellsize {side}",
+    "xllcorner {decimal_text(request.place[0] + columns[0] * side, 18)}",
+    "yllcorner {decimal_text(request.place[1] - (rows[0] + rows.size) * side, 18)}",
+    "cellsize {decimal_text(side, 18)}",
     "NODATA_value -99999",
   ]
 
