@@ -1,4 +1,5 @@
 // The text of an Esri ASCII grid of some of a level's cells.
+import half { F16 }
 import ./cell { Cell }
 import ./decimals { MapNumber }
 import ./layout { BadPyramid, Place }
@@ -12,8 +13,15 @@ const no_data = "-99999"
 // The map coordinates of the raster's top left corner, and the side of its cells.
 pub data Ground { west: MapNumber, north: MapNumber, side: MapNumber }
 
+pub type Percent = Int where 0 <= it <= 100
+
+// What's printed of each cell.
+pub data Style { has_counts: Bool = false, min_cover: Percent = 0 }
+
+type Entry = no_data | mean(F16) | count(Int)
+
 // `cells` is in the level's own columns and rows.
-pub data AsciiGrid { raster: Shape, level: Place, cells: Window, ground: Ground }
+pub data AsciiGrid { raster: Shape, level: Place, cells: Window, ground: Ground, style: Style }
 
 pub fn AsciiGrid.header(self) -> Text {
   side = @ground.side.units * (1 << @level.number)
@@ -48,8 +56,18 @@ fn is_damaged(cell: Cell, beneath: i128) -> Bool {
 pub fn AsciiGrid.add_row(self, edit text: Text, left: Size, y: Size, row: Row) fails BadPyramid {
   @check_row(left, y, row)
   for index in 0..row.width() {
-    cell = row.cell(index)
-    if cell.coverage == 0 { text.add(no_data) } else { decimals.add_reading(edit text, cell.mean) }
+    match @style.entry(row.cell(index), @raster.cells_beneath(@level.number, left + index, y)) {
+      :no_data => text.add(no_data)
+      :mean(reading) => decimals.add_reading(edit text, reading)
+      :count(count) => text.add_int(count)
+    }
+
     text.push(if left + index + 1 == @cells.right { '\n' } else { ' ' })
   }
+}
+
+fn Style.entry(self, cell: Cell, beneath: i128) -> Entry {
+  if i128(cell.coverage) * 100 < beneath * @min_cover { return :no_data }
+  if @has_counts { return :count(cell.coverage) }
+  if cell.coverage == 0 { :no_data } else { :mean(cell.mean) }
 }

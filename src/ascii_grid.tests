@@ -12,17 +12,24 @@ fn ground_at(west: i128, north: i128, side: i128) -> Ground {
 }
 
 // The text of the last cell of level 4 of a 19 x 21 raster, which has 3 x 5 cells beneath it.
-fn corner_text(mean: u16, count: u64) -> Text {
+fn corner_text(mean: u16, count: u64, style: Style = Style {}) -> Text {
   raster = Shape { width: 19, height: 21 }
   level = layout.places(raster)[3]
-  grid = AsciiGrid { raster, level, cells: Window.whole(level.shape), ground: ground_at(0, 0, 1) }
+  grid = AsciiGrid {
+    raster,
+    level,
+    cells: Window.whole(level.shape),
+    ground: ground_at(0, 0, 1),
+    style,
+  }
+
   (means, counts) = (mean.le_bytes(), count.le_bytes())
   var text = ""
   grid.add_row(edit text, 1, 1, Row { kind: :wide, means, counts })
   text
 }
 
-test "each kind of damage is refused" {
+test "each kind of damage is refused, hidden or not" {
   (mean, count) = each<(u16, u64)>(
     (0x7c00, 1),
     (0xfc00, 1),
@@ -35,7 +42,8 @@ test "each kind of damage is refused" {
     (ten, (1 << 32) + 1),
     (ten, (1 << 63) + 1),
   )
-  expect corner_text(mean, count) fails BadPyramid.damaged_cell(4, 1, 1)
+  style = Style { has_counts: each(false, true), min_cover: each(0, 100) }
+  expect corner_text(mean, count, style) fails BadPyramid.damaged_cell(4, 1, 1)
 }
 
 expect corner_text(ten, 1) == "10\n"
@@ -45,11 +53,23 @@ test "any NaN is a hole" {
   expect corner_text(each<u16>(nan, 0x7c01, 0xfe00, 0xffff), 0) == "-99999\n"
 }
 
+test "a cell is hidden only below its share of the cells that are really beneath it" {
+  expect corner_text(ten, 3, Style { min_cover: 20 }) == "10\n"
+  expect corner_text(ten, 3, Style { min_cover: 21 }) == "-99999\n"
+  expect corner_text(ten, 15, Style { min_cover: 100 }) == "10\n"
+  expect corner_text(ten, 14, Style { has_counts: true, min_cover: 100 }) == "-99999\n"
+}
+
+test "a hole's count is 0, unless it's hidden" {
+  expect corner_text(nan, 0, Style { has_counts: true }) == "0\n"
+  expect corner_text(nan, 0, Style { has_counts: true, min_cover: 1 }) == "-99999\n"
+}
+
 test "the largest cell on the largest scale is still placed exactly" {
   (raster, most) = (Shape { width: 1, height: 0xffff_ffff }, i128(10.pow(18)) * 10.pow(9) - 1)
   level = layout.places(raster)[31]
   ground = ground_at(most, -most, most)
-  grid = AsciiGrid { raster, level, cells: Window.whole(level.shape), ground }
+  grid = AsciiGrid { raster, level, cells: Window.whole(level.shape), ground, style: Style {} }
   expect grid.header().lines()[2..5] == [
     "xllcorner 999999999.999999999999999999",
     "yllcorner -4294967296999999999.999999995705032703",

@@ -1,7 +1,7 @@
 // Prints a level of a pyramid for a GIS.
 import cli
 import io
-import ./ascii_grid { AsciiGrid, Ground }
+import ./ascii_grid { AsciiGrid, Ground, Percent, Style }
 import ./decimals { MapNumber }
 import ./layout { Place }
 import ./pyramid_file { PyramidFile }
@@ -13,13 +13,16 @@ pub data Options {
   fit: Fit?,  // or the finest level whose export has at most N columns and N rows
   window: Area?,  // a part of the raster, in its own cells, from 0 at the top left
   place: Placement = ("0", "0", "1"),  // the raster's top left corner, and its cells' side
+  min_cover: Percent = 0,  // hide a cell if less of the raster beneath it than this is real
+  counts: Bool,  // print counts in place of means
 } where (level is none) != (fit is none), "exactly one of --level and --fit is needed"
 
 pub Options is cli.Cli {
   level as "--level N",
   fit as "--fit N",
   window as "--window COLUMN ROW WIDTH HEIGHT",
-  place as "--place WEST NORTH SIZE"
+  place as "--place WEST NORTH SIZE",
+  min_cover as "--min-cover PERCENT"
 }
 
 type Fit = Int where it >= 1, "has to be at least 1"
@@ -63,7 +66,8 @@ fn choose_grid(raster: Shape, places: [Place], options: Options) -> AsciiGrid fa
   window = window_of(raster, options.window) else fail :window(raster)
   if options.fit is some(most) { number = window.finest_level_within(most) }
   ground = ground_of(options.place) else panic("a Placement has been checked")
-  AsciiGrid { raster, level: places[number - 1], cells: window.above(number), ground }
+  style = Style { has_counts: options.counts, min_cover: options.min_cover }
+  AsciiGrid { raster, level: places[number - 1], cells: window.above(number), ground, style }
 }
 
 // Returns none unless the area is wholly inside the raster.

@@ -481,6 +481,9 @@ test "a malformed option is refused before the file is looked at" with scenarios
     ("--fit 1 --place 0 0 -1", "--place: takes decimals"),
     ("--fit 1 --place 1e3 0 1", "--place: takes decimals"),
     ("--fit 1 --place 0 .5 1", "--place: takes decimals"),
+    ("--fit 1 --min-cover 101", "--min-cover"),
+    ("--fit 1 --min-cover -1", "--min-cover"),
+    ("--fit 1 --min-cover 0.5", "--min-cover"),
   )
   with_tool(() => {
     result = run_command("export missing {options}")
@@ -502,5 +505,58 @@ test "a window is fitted, and placed on the map" with scenarios {
       16.6875 17.171875
       14.59375 16.953125
       """),
+  )
+}
+
+test "thin cells are hidden among counts" with scenarios {
+  expect_export("sea.ndp --level 2 --window 0 0 11 7 --min-cover 50 --counts", printed("""
+    ncols 3
+    nrows 2
+    xllcorner 0
+    yllcorner -8
+    cellsize 4
+    NODATA_value -99999
+    15 9 -99999
+    -99999 11 6
+    """))
+}
+
+test "a fitted cell that overhangs the raster has fewer cells to cover" with scenarios {
+  expect_export(
+    "sea.ndp --fit 1 --window 7 6 2 1 --place 500000.5 480 30 --min-cover 59",
+    printed("""
+      ncols 1
+      nrows 1
+      xllcorner 500000.5
+      yllcorner 0
+      cellsize 480
+      NODATA_value -99999
+      16.953125
+      """),
+  )
+}
+
+test "a damaged cell is refused even if it would be hidden" with scenarios {
+  expect_export("old.ndp --level 1 --min-cover 100", damaged_at(5, 1, 1))
+}
+
+test "counts are exported from between damaged cells" with scenarios {
+  expect_export("old.ndp --level 1 --window 2 2 8 5 --place -0.5 2 0.25 --counts", printed("""
+    ncols 4
+    nrows 3
+    xllcorner 0
+    yllcorner 0
+    cellsize 0.5
+    NODATA_value -99999
+    3 4 2 3
+    1 4 4 1
+    0 2 1 2
+    """))
+}
+
+test "a pyramid that's cut short is refused, even if the window's cells are whole" with scenarios {
+  expect_export(
+    "cut.ndp --level 1 --window 0 0 2 2",
+    refusal(1, "bad pyramid: a raster of 11 x 7 has a pyramid of 166 bytes, but this file has 165"),
   )
 }

@@ -166,7 +166,14 @@ pub fn reading_text(bits: u16) -> Text { decimal_text(i128(units(bits)) * 5.pow(
 
 // The options of an export. The window is a column, a row, a width and a height. The place is
 // in units of 10^-18.
-pub data Request { choice: Choice, window: (Int, Int, Int, Int), place: [i128; 3] }
+pub data Request {
+  choice: Choice,
+  window: (Int, Int, Int, Int),
+  place: [i128; 3],
+  min_cover: Percent,
+  has_counts: Bool,
+}
+
 pub type Choice = level(Int) | fit(Int)
 
 pub fn Request.arguments(self) -> Text {
@@ -179,13 +186,22 @@ pub fn Request.arguments(self) -> Text {
     choice,
     "--window {@window.0} {@window.1} {@window.2} {@window.3}",
     "--place {@place.map(units => decimal_text(units, 18)).join(" ")}",
+    "--min-cover {@min_cover}{if @has_counts { " --counts" } else { "" }}",
   ]
 
   words.join(" ")
 }
 
 // Any request that a raster of more than one cell allows.
-pub data DrawnRequest { is_fit: Bool, number: u8, window: [u8; 4], place: [i32; 3], scale: u8 }
+pub data DrawnRequest {
+  is_fit: Bool,
+  number: u8,
+  window: [u8; 4],
+  place: [i32; 3],
+  scale: u8,
+  min_cover: Percent,
+  has_counts: Bool,
+}
 
 pub fn DrawnRequest.on(self, grid: Grid) -> Request {
   (column, row) = (@window[0] % grid.width, @window[1] % grid.height)
@@ -196,6 +212,8 @@ pub fn DrawnRequest.on(self, grid: Grid) -> Request {
     choice: if @is_fit { :fit(1 + @number % 12) } else { :level(1 + @number % pyramid(grid).size) },
     window: (column, row, width, height),
     place: [@place[0] * scale, @place[1] * scale, (Int(@place[2]).abs() + 1) * scale],
+    min_cover: @min_cover,
+    has_counts: @has_counts,
   }
 }
 
@@ -238,7 +256,10 @@ pub fn Grid.exported(self, request: Request) -> Text {
 
   for y in rows {
     values: List<Text> = columns.map(x => {
-      bits = level.grid.cells[y * level.grid.width + x]
+      index = y * level.grid.width + x
+      (bits, count) = (level.grid.cells[index], level.coverage[index])
+      if 100 * count < request.min_cover * @square(x, y, 2.pow(number)).size { return "-99999" }
+      if request.has_counts { return "{count}" }
       if is_nan(bits) { "-99999" } else { reading_text(bits) }
     })
 
