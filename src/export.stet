@@ -1,9 +1,10 @@
 // Prints a level of a pyramid for a GIS.
 import cli
+import cores
 import io
 import ./ascii_grid { AsciiGrid, Ground, Percent, Style }
 import ./decimals { MapNumber }
-import ./layout { Place }
+import ./layout { BadPyramid, Place }
 import ./pyramid_file { PyramidFile }
 import ./shape { Shape }
 import ./window { Window }
@@ -50,8 +51,10 @@ Missing is Shown {
   }
 }
 
-// Only a patch's cells and their text are in memory at once.
-const patch_cells = 1 << 14
+// The cores share a batch of this many patches, and only one batch's text is in memory at once.
+// They matter most to a tall, narrow window, whose few cells are spread over most of the file.
+const patch_cells = 1 << 12
+const patches_per_batch = 16
 
 pub fn print(path: Path, options: Options) {
   pyramid_file.with_open(path, source => {
@@ -79,14 +82,36 @@ fn window_of(raster: Shape, area: Area?) -> Window? {
 
 // The cells are read twice, since damage in the last has to stop the first from being printed.
 fn print_grid(source: PyramidFile, grid: AsciiGrid, patch_size: Size) {
-  grid.cells.each_patch(patch_size, patch => {
-    source.each_row(grid.level, patch, (y, row) => grid.check_row(patch.left, y, row))
+  batch_size = patches_per_batch * patch_size
+  grid.cells.each_patch(batch_size, batch => {
+    for found in cores.map(batch.patches(patch_size), patch => first_damage(source, grid, patch)) {
+      if found is some(damage) { fail damage }
+    }
   })
 
   io.write_stdout(grid.header())
-  grid.cells.each_patch(patch_size, patch => {
-    var text = ""
-    source.each_row(grid.level, patch, (y, row) => grid.add_row(edit text, patch.left, y, row))
-    io.write_stdout(text)
+  grid.cells.each_patch(batch_size, batch => {
+    for text in cores.map(batch.patches(patch_size), patch => text_of(source, grid, patch)) {
+      io.write_stdout(text)
+    }
   })
+}
+
+// It doesn't fail with the damage, since the quickest core may not have the first in the file.
+fn first_damage(source: PyramidFile, grid: AsciiGrid, patch: Window) -> BadPyramid? {
+  source.each_row(
+    grid.level,
+    patch,
+    (y, row) => grid.check_row(patch.left, y, row),
+  ) catch BadPyramid(damage) {
+    return damage
+  }
+
+  none
+}
+
+fn text_of(source: PyramidFile, grid: AsciiGrid, patch: Window) -> Text {
+  var text = ""
+  source.each_row(grid.level, patch, (y, row) => grid.add_row(edit text, patch.left, y, row))
+  text
 }

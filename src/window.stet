@@ -45,3 +45,11 @@ pub fn Window.each_patch<E>(self, most: Size, visit: fn(Window) fails E) {
     }
   }
 }
+
+pub fn Window.patches(self, most: Size) -> List<Window> {
+  require most >= 1
+
+  var found = List<Window>()
+  @each_patch(most, patch => found.push(patch))
+  found
+}
