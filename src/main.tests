@@ -560,3 +560,49 @@ test "a pyramid that's cut short is refused, even if the window's cells are whol
     refusal(1, "bad pyramid: a raster of 11 x 7 has a pyramid of 166 bytes, but this file has 165"),
   )
 }
+
+fn land_export() -> Text {
+  sample_grid(20, 35).exported(model.Request {
+    choice: :level(1),
+    window: (0, 0, 20, 35),
+    place: [0, 0, 10.pow(18)],
+    min_cover: 0,
+    has_counts: false,
+  })
+}
+
+test "an export is of the old pyramid or the new one, while a build replaces it" with scenarios {
+  with_tool(() => {
+    write_file("out", sea_pyramid())
+    earlier = run_command("export out --level 1").stdout
+    build = start_command("build land out")
+    wait(1ms * each(0..20))
+    result = run_command("export out --level 1")
+    expect result == CommandResult { stdout: earlier }
+      or result == CommandResult { stdout: land_export() }
+    expect build.wait_for_exit(1s) == 0
+  })
+}
+
+test "a pyramid that's written during its export fails it" with scenarios {
+  with_tool(() => {
+    write_file("out", sea_pyramid())
+    changed = each(concat([sea_pyramid()[..165], [1]]), copy sea_pyramid()[..30])
+    command = start_command("export out --level 1")
+    wait(1ms * each(1, 3))
+    main_host().edit_disk(disk => disk.write_file("out", changed))
+    expect command.wait_for_exit(1s) == 1
+    expect command.stderr() == "pyramid: out: it has changed since it was read\n"
+  })
+}
+
+test "an export whose output is closed fails" with scenarios {
+  with_tool(() => {
+    write_file("out", sea_pyramid())
+    command = start_command("export out --level 1", has_piped_output: true)
+    wait(1ms * each(0, 3))
+    command.close_output()
+    expect command.wait_for_exit(1s) == 1
+    expect command.stderr() == "pyramid: standard output: it's closed\n"
+  })
+}

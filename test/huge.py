@@ -1,5 +1,6 @@
 #!/usr/bin/env python3
 # Builds a raster whose pyramid is over 4 GiB and whose top count is over 2^32, and checks every byte.
+# Then it exports a part of each level.
 #
 # Most rows are zeros, which take no space in the raster. Their counts aren't zero, so a range of the
 # pyramid that was skipped would still show.
@@ -10,7 +11,7 @@ import shutil
 import subprocess
 import sys
 
-from model import check_pyramid, write_raster
+from model import check_export, check_pyramid, halve, write_raster
 
 SIDE = 70_001
 SPACE_NEEDED = 6_000_000_000
@@ -44,6 +45,15 @@ subprocess.run([os.environ["PROGRAM"], "build", "raster", "pyramid"], check=True
 assert os.path.getsize("pyramid") > 1 << 32
 mean, count = check_pyramid("pyramid", rows, order)
 assert mean > 0 and count > 1 << 32, (mean, count)
+
+# The corner of each level, of a million cells where it has that many. Other scripts are running, so
+# only the best of three times is judged.
+for number in range(1, 18):
+    rows, order = halve(rows, order)
+    side = min(1_000 << number, SIDE)
+    window = (SIDE - side, SIDE - side, side, side)
+    seconds = [check_export("pyramid", rows, order, number, window, c) for c in [False, True, False]]
+    assert min(seconds) < 1, (number, seconds)
 
 os.remove("raster")
 os.remove("pyramid")

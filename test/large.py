@@ -1,5 +1,5 @@
 #!/usr/bin/env python3
-# Builds large rasters on real cores, and checks every byte of each pyramid.
+# Builds large rasters on real cores, and checks every byte of each pyramid, and exports from it.
 #
 # A raster repeats one tile, whose sides are odd so that no two strips are alike. A level then
 # repeats with the same period, apart from its last row and column, so the checker remembers the
@@ -9,7 +9,7 @@ import os
 import random
 import subprocess
 
-from model import check_pyramid, write_raster
+from model import check_export, check_pyramid, halve, write_raster
 
 TILE = 7
 rng = random.Random(1)
@@ -27,6 +27,10 @@ def check(width, height):
     subprocess.run([os.environ["PROGRAM"], "estimate", "raster"], check=True)
     subprocess.run([os.environ["PROGRAM"], "build", "raster", "pyramid"], check=True)
     check_pyramid("pyramid", rows, order)
+    for number in range(1, 6):
+        rows, order = halve(rows, order)
+        window = (width // 3, height // 3, width - width // 3, height - height // 3)
+        check_export("pyramid", rows, order, number, window, has_counts=number % 2 == 0)
     os.remove("raster")
     os.remove("pyramid")
 

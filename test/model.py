@@ -1,10 +1,13 @@
 # A model of the pyramid for rasters that have few distinct rows, which the scripts here share.
 #
 # A level is its distinct rows, and the index of the one at each height. A cell is a mean and a count.
+import decimal
 import functools
 import math
 import os
 import struct
+import subprocess
+import time
 
 
 @functools.cache
@@ -64,3 +67,35 @@ def check_pyramid(path, rows, order):
         assert file.read() == b""
 
     return rows[order[0]][0]
+
+
+@functools.cache
+def mean_text(mean):
+    return "-99999" if math.isnan(mean) else format(decimal.Decimal(mean + 0.0), "f")
+
+
+def check_export(path, rows, order, number, window, has_counts=False):
+    """Takes the rows of level `number`, and compares all of an export. Returns its seconds."""
+    column, row, width, height = window
+    left, right = column >> number, math.ceil((column + width) / 2**number)
+    top, bottom = row >> number, math.ceil((row + height) / 2**number)
+    lines = [
+        " ".join(str(count) if has_counts else mean_text(mean) for mean, count in cells[left:right])
+        for cells in rows
+    ]
+    header = [
+        f"ncols {right - left}",
+        f"nrows {bottom - top}",
+        f"xllcorner {left << number}",
+        f"yllcorner {-bottom << number}",
+        f"cellsize {1 << number}",
+        "NODATA_value -99999",
+    ]
+
+    options = ["--level", str(number), "--window", *map(str, window)] + ["--counts"] * has_counts
+    start = time.monotonic()
+    output = subprocess.check_output([os.environ["PROGRAM"], "export", *options, path])
+    seconds = time.monotonic() - start
+    expected = header + [lines[index] for index in order[top:bottom]] + [""]
+    assert output.decode().split("\n") == expected, options
+    return seconds
