@@ -23,21 +23,66 @@ type Entry = no_data | mean(F16) | count(Int)
 // `cells` is in the level's own columns and rows.
 pub data AsciiGrid { raster: Shape, level: Place, cells: Window, ground: Ground, style: Style }
 
-pub fn AsciiGrid.header(self) -> Text {
+// The map coordinates of the grid's bottom left corner, and the side of its cells.
+data Frame { west: MapNumber, south: MapNumber, side: MapNumber }
+
+fn AsciiGrid.frame(self) -> Frame {
+  require 1 <= @level.number <= 32
+
+  // A GIS counts cells from that corner. Each line between them falls where the raster's line does.
+  spec span = 1 << @level.number
+  claim every x: Int {
+    result.west.units + (x - @cells.left) * result.side.units
+      == @ground.west.units + x * span * @ground.side.units
+  }
+
+  claim every y: Int {
+    result.south.units + (@cells.bottom - y) * result.side.units
+      == @ground.north.units - y * span * @ground.side.units
+  }
+
   side = @ground.side.units * (1 << @level.number)
+  Frame {
+    west: MapNumber { units: @ground.west.units + @cells.left * side },
+    south: MapNumber { units: @ground.north.units - @cells.bottom * side },
+    side: MapNumber { units: side },
+  }
+}
+
+pub fn AsciiGrid.header(self) -> Text {
+  Frame { west, south, side } = @frame()
   """
     ncols {@cells.width()}
     nrows {@cells.height()}
-    xllcorner {MapNumber { units: @ground.west.units + @cells.left * side }}
-    yllcorner {MapNumber { units: @ground.north.units - @cells.bottom * side }}
-    cellsize {MapNumber { units: side }}
+    xllcorner {west}
+    yllcorner {south}
+    cellsize {side}
     NODATA_value {no_data}
 
     """
 }
 
+// Whether this cell may be at (x, y) in the level, and isn't damaged.
+pub spec fn AsciiGrid.allows(self, x: Int, y: Int, cell: Cell) -> Bool {
+  require 1 <= @level.number <= 32
+
+  cell.is_sound()
+    and not cell.is_infinite()
+    and (cell.is_nan() or cell.coverage <= @raster.area_beneath(x, y, 1 << @level.number))
+}
+
 // Fails at the first damaged cell of a part of row y, which begins at column `left`.
 pub fn AsciiGrid.check_row(self, left: Size, y: Size, row: Row) fails BadPyramid {
+  require 1 <= @level.number <= 32
+  claim succeeds == every x in left..left + row.width() { @allows(x, y, row.cell(x - left)) }
+  claim if fails BadPyramid.damaged_cell(number, column, named_row) {
+    number == @level.number
+      and named_row == y
+      and left <= column < left + row.width()
+      and not @allows(column, y, row.cell(column - left))
+      and every x in left..column { @allows(x, y, row.cell(x - left)) }
+  }
+
   for index in 0..row.width() {
     if is_damaged(row.cell(index), @raster.cells_beneath(@level.number, left + index, y)) {
       fail :damaged_cell(@level.number, left + index, y)
@@ -67,6 +112,20 @@ pub fn AsciiGrid.add_row(self, edit text: Text, left: Size, y: Size, row: Row) f
 }
 
 fn Style.entry(self, cell: Cell, beneath: i128) -> Entry {
+  spec is_thin = 100 * cell.coverage < @min_cover * beneath
+  claim if cell.is_sound() {
+    match result {
+      :no_data => is_thin or (cell.is_nan() and not @has_counts)
+      :mean(mean) => mean == cell.mean and not (is_thin or cell.is_nan() or @has_counts)
+      :count(count) => count == cell.coverage and @has_counts and not is_thin
+    }
+  }
+
+  // A reading is never lost unless that's asked for, nor if every cell beneath it is real.
+  claim if cell.coverage > 0 and (@min_cover == 0 or cell.coverage == beneath) {
+    result is not :no_data
+  }
+
   if i128(cell.coverage) * 100 < beneath * @min_cover { return :no_data }
   if @has_counts { return :count(cell.coverage) }
   if cell.coverage == 0 { :no_data } else { :mean(cell.mean) }

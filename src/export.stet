@@ -57,12 +57,30 @@ const patch_cells = 1 << 12
 const patches_per_batch = 16
 
 pub fn print(path: Path, options: Options) {
+  claim never uses files except [files.read]
+
   pyramid_file.with_open(path, source => {
     print_grid(source, choose_grid(source.raster, source.places, options), patch_cells)
   })
 }
 
 fn choose_grid(raster: Shape, places: [Place], options: Options) -> AsciiGrid fails Missing {
+  proved require layout.are_above(places, raster)
+
+  spec has_level = any place in places { options.level is none or options.level == place.number }
+  claim (fails Missing.level(_)) == not has_level
+  claim succeeds == (has_level and window_of(raster, options.window) is not none)
+  claim if succeeds {
+    result.raster == raster
+      and places.has(result.level)
+      and window_of(raster, options.window) is some(window)
+      and result.cells == window.above(result.level.number)
+      and match options.fit {
+        some(most) => result.level.number == window.finest_level_within(most)
+        none => options.level == result.level.number
+      }
+  }
+
   // Any pyramid that has level 1 has one that fits, since its top is a single cell.
   var number = options.level else 1
   if not (1 <= number <= places.size) { fail :level(number) }
@@ -75,6 +93,19 @@ fn choose_grid(raster: Shape, places: [Place], options: Options) -> AsciiGrid fa
 
 // Returns none unless the area is wholly inside the raster.
 fn window_of(raster: Shape, area: Area?) -> Window? {
+  claim match area {
+    none => result == Window { left: 0, top: 0, right: raster.width, bottom: raster.height }
+    some((column, row, width, height)) => match result {
+      none => column < 0 or row < 0 or column + width > raster.width or row + height > raster.height
+      some(window) => window.left == column
+        and window.top == row
+        and window.right == column + width
+        and window.bottom == row + height
+        and window.right <= raster.width
+        and window.bottom <= raster.height
+    }
+  }
+
   (left, top, width, height) = area else return Window.whole(raster)
   if not (0 <= left <= raster.width - width and 0 <= top <= raster.height - height) { return none }
   Window { left, top, right: left + width, bottom: top + height }

@@ -89,6 +89,17 @@ BadPyramid is Shown {
 
 // Returns the shape of the raster whose pyramid's file begins with `start`.
 pub fn read_pyramid_header(start: [u8], file_size: Size) -> Shape fails BadPyramid {
+  claim if succeeds {
+    start[..12] == pyramid_header(result) and file_size == size_for(result.coarser())
+  }
+
+  // What a build writes is accepted, since its `places` end at this size.
+  claim every original: Shape {
+    if start == pyramid_header(original) and file_size == size_for(original.coarser()) {
+      succeeds and result == original
+    }
+  }
+
   if start.size < header_size or not start.starts_with(pyramid_magic) { fail :not_a_pyramid }
   width = Side.of(start.load_le32(4)) else fail :no_cells
   height = Side.of(start.load_le32(8)) else fail :no_cells
@@ -99,8 +110,13 @@ pub fn read_pyramid_header(start: [u8], file_size: Size) -> Shape fails BadPyram
 
 // A damaged header may give a shape that's too large for any file, and so for `places`.
 fn pyramid_size(original: Shape) -> i128 {
+  claim result == size_for(original.coarser())
+
+  shapes = original.coarser()
   var size: i128 = header_size
-  for index, shape in original.coarser() {
+  for index, shape in shapes {
+    invariant size == size_for(shapes[..index])
+
     size += header_size + i128(shape.height) * level.row_size(shape.width, counts_of(index + 1))
   }
 
@@ -167,6 +183,14 @@ pub spec fn size_with(levels: [Place]) -> Int {
   if levels.size == 0 { 12 } else { levels[levels.size - 1].end() }
 }
 
+// The same, from only their shapes, finest first.
+spec fn size_for(shapes: [Shape]) -> Int {
+  last = shapes.last() else return 12
+  size_for(shapes[..shapes.size - 1])
+    + 12
+    + last.height * (last.width * (2 + count_size(shapes.size)))
+}
+
 // Whether `next` is the place of the next coarser level.
 pub spec fn Place.is_below(self, next: Place) -> Bool {
   next.number == @number + 1 and @shape.halves_to(next.shape)
@@ -188,9 +212,12 @@ pub spec fn are_above(levels: [Place], original: Shape) -> Bool {
 pub fn places(original: Shape) -> List<Place> {
   claim are_above(result, original) and are_packed(result)
   claim result.map(place => place.shape) == original.coarser()
+  claim size_with(result) == size_for(original.coarser())
 
   var found = List<Place>()
   for index, shape in original.coarser() {
+    invariant size_with(found) == size_for(original.coarser()[..index])
+
     found.push(Place { number: index + 1, shape, start: end_of(found) + header_size })
   }
 

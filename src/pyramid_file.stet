@@ -13,6 +13,7 @@ const short_row_size = 1 << 13
 const block_size = 1 << 17
 
 pub type PyramidFile { file: io.File, pub readonly raster: Shape, pub readonly places: List<Place> }
+  claim layout.are_above(@places, @raster)
 
 // Opens the file and checks its size and every header. Fails if the file changes while `use` runs.
 pub fn with_open<T: Owned, E>(path: Path, use: fn(PyramidFile) -> T fails E) -> T {

@@ -3,6 +3,7 @@
 // `Level.halve` is proved to make `halves_to` true of a level and the next. That asks nothing of a
 // block whose counts and holes disagree, so the lemmas here show that a pyramid has no such block.
 // `span` is the side of the square of original cells that lies beneath one cell.
+import ./ascii_grid { AsciiGrid }
 import ./cell { Cell }
 import ./level { Level }
 
@@ -31,6 +32,49 @@ pub proof fn no_level_has_an_infinity(levels: [Level], number: Int) {
     every_level_keeps_the_rules(levels, number)
     halving_makes_no_infinity(levels[number - 1], levels[number])
   }
+}
+
+// An export finds no damage in a level that was pooled from a raster with no infinite cell.
+pub proof fn no_cell_is_damaged(levels: [Level], grid: AsciiGrid, x: Int, y: Int) {
+  spec number = grid.level.number
+
+  require 1 <= number < levels.size, number <= 32, grid.raster == levels[0].shape
+  require levels[0].kind is :implied, levels[0].has_no_infinity()
+  require every i in 1..levels.size { levels[i - 1].halves_to(levels[i]) }
+  require 0 <= x < levels[number].shape.width, 0 <= y < levels[number].shape.height
+
+  claim grid.allows(x, y, levels[number].cell(x, y))
+
+  every_level_keeps_the_rules(levels, number)
+  no_level_has_an_infinity(levels, number)
+  square_is_no_larger(levels[0], x, y, 1 << number)
+}
+
+proof fn square_is_no_larger(raster: Level, x: Int, y: Int, span: Int) {
+  claim if real_beneath(raster, x, y, span) > 0 {
+    real_beneath(raster, x, y, span) <= raster.shape.area_beneath(x, y, span)
+  }
+
+  area_is_no_larger(raster, x * span, x * span + span, y * span, y * span + span)
+}
+
+proof fn area_is_no_larger(raster: Level, left: Int, right: Int, top: Int, bottom: Int) {
+  decreases bottom - top
+  claim real_in_area(raster, left, right, top, bottom)
+    <= max(min(right, raster.shape.width) - left, 0)
+      * max(min(bottom, raster.shape.height) - top, 0)
+
+  if top < bottom {
+    area_is_no_larger(raster, left, right, top, bottom - 1)
+    row_is_no_longer(raster, left, right, bottom - 1)
+  }
+}
+
+proof fn row_is_no_longer(raster: Level, left: Int, right: Int, y: Int) {
+  decreases right - left
+  claim real_in_row(raster, left, right, y) <= max(min(right, raster.shape.width) - left, 0)
+
+  if left < right { row_is_no_longer(raster, left, right - 1, y) }
 }
 
 proof fn halving_makes_no_infinity(level: Level, next: Level) {

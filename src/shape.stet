@@ -38,8 +38,16 @@ pub fn Shape.coarser(self) -> List<Shape> {
   shapes
 }
 
+// The area that a raster of this shape shares with square (x, y) of this side.
+pub spec fn Shape.area_beneath(self, x: Int, y: Int, span: Int) -> Int {
+  (min((x + 1) * span, @width) - x * span) * (min((y + 1) * span, @height) - y * span)
+}
+
 // How many cells of a raster of this shape lie beneath cell (x, y) of level `number`.
 pub fn Shape.cells_beneath(self, number: Int, x: Size, y: Size) -> i128 {
+  require 1 <= number <= 32
+  claim result == @area_beneath(x, y, 1 << number)
+
   span = 1 << number
   i128(min(span, @width - x * span)) * min(span, @height - y * span)
 }

@@ -14,8 +14,20 @@ pub fn Window.whole(shape: Shape) -> Window {
 pub fn Window.width(self) -> Size { @right - @left }
 pub fn Window.height(self) -> Size { @bottom - @top }
 
+// Whether any of the window lies beneath cell (x, y) of a level whose cells have this side.
+pub spec fn Window.is_beneath(self, x: Int, y: Int, span: Int) -> Bool {
+  x * span < @right and @left < (x + 1) * span and y * span < @bottom and @top < (y + 1) * span
+}
+
+pub spec fn Window.has(self, x: Int, y: Int) -> Bool { @left <= x < @right and @top <= y < @bottom }
+
 // The cells of level `number` that have any of this window of the raster beneath them.
 pub fn Window.above(self, number: Int) -> Window {
+  require 1 <= number <= 32
+  claim every x: Int {
+    every y: Int { result.has(x, y) == @is_beneath(x, y, 1 << number) }
+  }
+
   Window {
     left: @left >> number,
     top: @top >> number,
@@ -24,9 +36,15 @@ pub fn Window.above(self, number: Int) -> Window {
   }
 }
 
+pub spec fn Window.is_within(self, most: Int) -> Bool {
+  @right - @left <= most and @bottom - @top <= most
+}
+
 // The first level that has at most this many columns, and as many rows, over the window.
 pub fn Window.finest_level_within(self, most: Int) -> Int {
   require most >= 1
+  claim 1 <= result <= 32 and @above(result).is_within(most)
+  claim every finer in 1..result { not @above(finer).is_within(most) }
 
   var number = 1
   while @above(number).width() > most or @above(number).height() > most { number += 1 }
