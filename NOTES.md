@@ -25,7 +25,7 @@ None.
 - A level is pooled from the previous level's 16-bit means, and not from the original cells.
 - A mean is the one that 64-bit floats give, rounded to the nearest half float, with ties to even.
 - A 1 by 1 raster has no coarser levels, so its pyramid is only a header. A side of 0 is refused.
-- Both files have to be regular files, and not pipes.
+- A raster and a pyramid have to be regular files, and not pipes.
 - An output that's the build's own raster is refused as such, whatever it holds.
 - An output that can't be read fails the build with 1, even if it's empty.
 - A build sets the whole pyramid's space aside first, so a disk that's too full fails it at once,
@@ -36,4 +36,4 @@ None.
   build to that name removes it.
 - An export takes a negative level for one that the pyramid lacks, and a negative column or row for a
   window that isn't inside the raster. A whole number that doesn't fit in 64 bits is malformed.
-- If an export's option is repeated, the last one counts.
+- An export's option that's given twice is malformed.

@@ -75,7 +75,8 @@ fn run(command: Command) -> u8 {
 }
 
 fn main() -> u8 {
-  command = cli.read<Command>("pyramid") catch e { return cli.report(e) }
+  // An option's last value would hide a malformed one before it.
+  command = cli.read<Command>("pyramid", reject_repeats: true) catch e { return cli.report(e) }
 
   // An export has nothing to clean up, so a signal may end it at once.
   if command is :export(_, _) { return run(command) }

@@ -473,6 +473,7 @@ test "a malformed option is refused before the file is looked at" with scenarios
     ("--window 0 0 1 1", "exactly one of --level and --fit is needed"),
     ("--level 1 --fit 1", "exactly one of --level and --fit is needed"),
     ("--level 1.0", "--level has to be an integer"),
+    ("--fit 0 --fit 1", "--fit was given twice"),
     ("--fit 0", "--fit: has to be at least 1"),
     ("--fit 1 --window 0 0 0 1", "--window: can't be empty"),
     ("--fit 1 --window 0 0 1 -1", "--window: can't be empty"),
