@@ -6,9 +6,10 @@ lie beneath each. Those coverage counts are written alongside each level.
 
     pyramid build RASTER PYRAMID    write the pyramid, and report each level's time
     pyramid estimate RASTER         predict those times from a sample, and write nothing
+    pyramid export PYRAMID OPTIONS  print a level for a GIS, as an Esri ASCII grid
 
-It exits with 1 for a bad raster or a file that can't be read or written, and with 2 for a bad
-command line. A level's "core time" is spent pooling it, added up over all the cores.
+It exits with 1 for a bad raster or pyramid, or a file that can't be read or written, and with 2 for a
+bad command line. A level's "core time" is spent pooling it, added up over all the cores.
 
 A build replaces an existing file only if that's empty or begins with `NDP1`, whatever its name. Any
 other file is left as it was, and the build exits with 2 before it looks at the raster. It looks at
@@ -38,25 +39,65 @@ END
 ./pyramid build sea.ndr sea.ndp
 ```
 
-This prints each row's means and counts. The top cell is 20, and not the 35 of an unweighted mean.
+Export level 1, and then the top. That cell is 20, and not the 35 of an unweighted mean.
 
 ```sh
-python3 - <<'END'
-import struct
-file = open("sea.ndp", "rb")
-file.read(12)
-while header := file.read(12):
-    width, height, count_size = struct.unpack("<III", header)
-    for _ in range(height):
-        row = struct.Struct(f"<{width}e{width}{'B' if count_size == 1 else 'Q'}")
-        values = row.unpack(file.read(row.size))
-        print(f"{width} x {height}:", values[:width], values[width:])
-END
+./pyramid export sea.ndp --level 1
+./pyramid export sea.ndp --fit 1 --place -4.5 48.25 0.125
 ```
 
-    2 x 2: (10.0, 60.0) (4, 1)
-    2 x 2: (nan, nan) (0, 0)
-    1 x 1: (20.0,) (5,)
+    ncols 2
+    nrows 2
+    xllcorner 0
+    yllcorner -4
+    cellsize 2
+    NODATA_value -99999
+    10 60
+    -99999 -99999
+
+    ncols 1
+    nrows 1
+    xllcorner -4.5
+    yllcorner 47.75
+    cellsize 0.5
+    NODATA_value -99999
+    20
+
+## Exporting
+    pyramid export PYRAMID (--level N | --fit N) [--counts]
+        [--window COLUMN ROW WIDTH HEIGHT] [--place WEST NORTH SIZE] [--min-cover PERCENT]
+
+An export changes no file, and prints the top row first. Every number is exact, in plain decimals,
+with no exponent, needless zero or minus on zero. A hole, which is any NaN, is -99999.
+
+- `--level N` picks a level, numbered as in a build's report.
+- `--fit N`, at least 1, picks the finest level whose export has at most N columns and N rows.
+- `--window` is in the raster's own cells, from 0 at the top left, and is the whole raster by default.
+  The export has each cell that has any of the window beneath it, with that whole cell's mean or count.
+- `--place` gives the map coordinates of the raster's top left corner, and its cells' side, which is
+  above 0. The default is 0 0 1. Each has an optional minus, 1 to 9 digits, and optionally a point and
+  1 to 18 more. Columns run east, and rows south. A cell of level N has a side of SIZE times 2^N, even
+  where it overhangs the raster's edge.
+- `--min-cover`, a whole number from 0 (the default) to 100, prints a cell as -99999 if its count is
+  less than that percentage of the raster's cells beneath it. An overhanging cell has fewer of those.
+- `--counts` prints counts in place of means. A hole's is 0, unless it's hidden.
+
+The first of these refusals that applies wins, and prints nothing on standard output.
+1. A malformed option, an empty window, or both or neither of `--level` and `--fit`: exit 2.
+2. A file that can't be read, or whose size or any header isn't that of a pyramid: exit 1.
+3. A level that the pyramid lacks: exit 2. That of a 1 x 1 raster has none.
+4. A window that isn't wholly inside the raster: exit 2.
+5. A damaged cell among those to export, hidden or not: exit 1. The first in the file's order is named,
+   by the level's own columns and rows. Damaged means infinite, NaN with a count, a reading with none,
+   or a count above the raster's cells beneath it. Damage elsewhere is ignored.
+
+An export also exits with 1, perhaps after printing a part, if a read or a write fails, as it does
+after `| head`, or if the pyramid's size or modification time changes meanwhile. A build may replace
+the pyramid during an export, which goes on with the old one.
+
+On four cores, a million cells from a 4 GB pyramid in the cache took 0.03 s as a square, and 0.25 s as
+one column. That column is spread over the whole level, so it takes 0.75 s on one core, and from the
+disk, as long as reading the level does. Memory stayed under 14 MB, up to 933 million cells.
 
 ## The files
 Numbers are little-endian, cells are IEEE 754 binary16, and rows go from top to bottom with no padding.
@@ -106,6 +147,19 @@ the first in the whole raster, and that an infinite 1 x 1 raster is refused, is 
 **The counts** of levels 1 to 3 always fit their byte, in a build and in an estimate, and pooling
 never panics when its output is the right size. Nothing says that the code around it never panics.
 
+**An export,** which uses no file operation but reading. These are about numbers, before they're text.
+- It takes the level that's asked for, or the finest that fits, and exactly the cells of it that have
+  some of the window beneath them. It refuses a level or a window exactly when the pyramid lacks it.
+- The corner and the cell size put every cell's edges on those of the ground that it was pooled from.
+- A cell gives its own mean or count. It gives no data exactly when it's too thin, or is a hole among
+  means.
+- A run of cells is refused exactly when one is damaged, and the first of those is named. No cell is
+  damaged in a level that's pooled as above from a raster with no infinite cell.
+- The first header and the file's size are accepted if they're a build's, and no others are.
+
+That it reads the right bytes, checks each level's header, visits every cell in order and writes the
+numbers in decimals is only tested.
+
 **The file.**
 - Each level's sides are the previous level's halved and rounded up, and the levels end at 1 x 1.
 - The headers hold what's described above, and they and the levels tile the file, with no gap or
@@ -127,6 +181,10 @@ panics before it saves anything if not. That a job runs the band with its number
 - What's in a built file. Whole files are compared with models byte for byte, up to a 70,001 x 70,001
   raster, whose pyramid is over 4 GiB and has counts over 2^32. That test is skipped on a disk with
   under 6 GB free.
+- What an export prints. It's compared with a model for drawn rasters and options, and with another
+  at each level of that large pyramid. Every finite half float is written exactly, and none as -99999.
+- Which damaged cell is named, for drawn cuts and on 1 to 64 real threads. An export fails if its
+  output is full or closed, or its pyramid is written meanwhile. Its memory was measured by hand.
 - Which infinite cell is named, for drawn rasters and cuts, and on 1 to 64 real threads.
 - Which outputs are replaced, for drawn contents, through a link, and for a file that comes during the
   build.

@@ -6,7 +6,7 @@ import ./rows { Row }
 import ./shape { Shape }
 import ./window { Window }
 
-// Up to this size, a whole row is copied sooner than its means and counts are read separately.
+// Up to this size, a whole row is quicker to read than some means and counts separately.
 const short_row_size = 1 << 13
 
 // Short rows are read this many bytes at a time, which fit in a core's cache.
