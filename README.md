@@ -157,8 +157,8 @@ never panics when its output is the right size. Nothing says that the code aroun
   damaged in a level that's pooled as above from a raster with no infinite cell.
 - The first header and the file's size are accepted if they're a build's, and no others are.
 
-That it reads the right bytes, checks each level's header, visits every cell in order and writes the
-numbers in decimals is only tested.
+That it reads its options and the right bytes, checks each level's header, applies these rules to every
+cell in order, and writes the numbers in decimals is only tested.
 
 **The file.**
 - Each level's sides are the previous level's halved and rounded up, and the levels end at 1 x 1.
