@@ -1,7 +1,10 @@
 # Notes
 
 ## Open questions
-None.
+- What should `--nodata` do when a cell really has that value? 0 and -32768 are both half floats, so a
+  shore at sea level would go blank under `--nodata 0`. The ticket doesn't say, and rule 10 forbids
+  both printing such a reading and altering it. So that export is refused, as "Other rules" says.
+  Printing it anyway would need rule 10 to be relaxed. No mean can be -9999.
 
 ## Rules that must always hold
 1. A parent is a hole (NaN) exactly when all of its children are holes.
@@ -19,6 +22,8 @@ None.
 12. A pyramid that today's build writes is never called bad.
 13. An export changes no file. One that's refused prints nothing on standard output, and one whose
     output is lost never exits with 0.
+14. An export has one nodata value, which is the one in its header.
+15. Without `--nodata`, every export is byte for byte as it was before that option.
 
 ## Other rules
 - Any NaN in the input is a hole, whatever its sign and payload. A hole is written as 0x7e00.
@@ -37,3 +42,6 @@ None.
 - An export takes a negative level for one that the pyramid lacks, and a negative column or row for a
   window that isn't inside the raster. A whole number that doesn't fit in 64 bits is malformed.
 - An export's option that's given twice is malformed.
+- An export is refused with 2 if a cell that has readings, and isn't hidden, would print its mean or
+  count as the nodata value. The first in the file's order is named, unless any exported cell is
+  damaged. A hole's count of 0 is no reading, so `--counts --nodata 0` is always allowed.
