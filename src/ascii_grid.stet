@@ -8,7 +8,7 @@ import ./shape { Shape }
 import ./window { Window }
 
 // No half float is this low.
-const no_data = "-99999"
+pub const default_no_data = -99999
 
 // The map coordinates of the raster's top left corner, and the side of its cells.
 pub data Ground { west: MapNumber, north: MapNumber, side: MapNumber }
@@ -16,9 +16,19 @@ pub data Ground { west: MapNumber, north: MapNumber, side: MapNumber }
 pub type Percent = Int where 0 <= it <= 100
 
 // What's printed of each cell.
-pub data Style { has_counts: Bool = false, min_cover: Percent = 0 }
+pub data Style { has_counts: Bool = false, min_cover: Percent = 0, no_data: i32 = default_no_data }
 
 type Entry = no_data | mean(F16) | count(Int)
+
+// A cell that has readings, but would be printed as the nodata value.
+pub data Clash { level: Int, column: Int, row: Int, no_data: Int }
+
+Clash is Shown {
+  fn text(self) -> Text {
+    cell = "the cell at column {@column}, row {@row} of level {@level}"
+    "{cell} is {@no_data}, and would be mistaken for a hole; choose another --nodata"
+  }
+}
 
 // `cells` is in the level's own columns and rows.
 pub data AsciiGrid { raster: Shape, level: Place, cells: Window, ground: Ground, style: Style }
@@ -57,7 +67,7 @@ pub fn AsciiGrid.header(self) -> Text {
     xllcorner {west}
     yllcorner {south}
     cellsize {side}
-    NODATA_value {no_data}
+    NODATA_value {@style.no_data}
 
     """
 }
@@ -97,12 +107,26 @@ fn is_damaged(cell: Cell, beneath: i128) -> Bool {
   not mean.is_finite() or not (1 <= cell.coverage <= beneath)
 }
 
-// Adds a part of row y, which begins at column `left`, unless it's damaged.
-pub fn AsciiGrid.add_row(self, edit text: Text, left: Size, y: Size, row: Row) fails BadPyramid {
+// Looks in a part of row y, which begins at column `left`.
+pub fn AsciiGrid.first_clash(self, left: Size, y: Size, row: Row) -> Clash? {
+  require 1 <= @level.number <= 32
+
+  for index in 0..row.width() {
+    if @style.clashes(row.cell(index), @raster.cells_beneath(@level.number, left + index, y)) {
+      return Clash { level: @level.number, column: left + index, row: y, no_data: @style.no_data }
+    }
+  }
+
+  none
+}
+
+// Adds a part of row y, which begins at column `left`, unless it's damaged or has a clash.
+pub fn AsciiGrid.add_row(self, edit text: Text, left: Size, y: Size, row: Row) {
   @check_row(left, y, row)
+  if @first_clash(left, y, row) is some(clash) { fail clash }
   for index in 0..row.width() {
     match @style.entry(row.cell(index), @raster.cells_beneath(@level.number, left + index, y)) {
-      :no_data => text.add(no_data)
+      :no_data => text.add_int(@style.no_data)
       :mean(reading) => decimals.add_reading(edit text, reading)
       :count(count) => text.add_int(count)
     }
@@ -129,4 +153,13 @@ fn Style.entry(self, cell: Cell, beneath: i128) -> Entry {
   if i128(cell.coverage) * 100 < beneath * @min_cover { return :no_data }
   if @has_counts { return :count(cell.coverage) }
   if cell.coverage == 0 { :no_data } else { :mean(cell.mean) }
+}
+
+// A hole's count of 0 may be the nodata value, since it is a hole.
+fn Style.clashes(self, cell: Cell, beneath: i128) -> Bool {
+  match @entry(cell, beneath) {
+    :no_data => false
+    :mean(reading) => F64(reading.to_f32()) == F64(@no_data)
+    :count(count) => count > 0 and count == @no_data
+  }
 }

@@ -2,7 +2,7 @@
 import cli
 import cores
 import io
-import ./ascii_grid { AsciiGrid, Ground, Percent, Style }
+import ./ascii_grid { AsciiGrid, Clash, Ground, Percent, Style }
 import ./decimals { MapNumber }
 import ./layout { BadPyramid, Place }
 import ./pyramid_file { PyramidFile }
@@ -111,15 +111,21 @@ fn window_of(raster: Shape, area: Area?) -> Window? {
   Window { left, top, right: left + width, bottom: top + height }
 }
 
-// The cells are read twice, since damage in the last has to stop the first from being printed.
+type Flaw = damage(BadPyramid) | clash(Clash)
+
+// The cells are read twice, since a flaw in the last has to stop the first from being printed.
 fn print_grid(source: PyramidFile, grid: AsciiGrid, patch_size: Size) {
   batch_size = patches_per_batch * patch_size
+  var first_clash: Clash? = none
   grid.cells.each_patch(batch_size, batch => {
-    for found in cores.map(batch.patches(patch_size), patch => first_damage(source, grid, patch)) {
-      if found is some(damage) { fail damage }
+    for flaw in cores.map(batch.patches(patch_size), patch => flaw_in(source, grid, patch)) {
+      if flaw is some(:damage(damage)) { fail damage }
+      if flaw is some(:clash(clash)) { first_clash = first_clash else clash }
     }
   })
 
+  // Damage anywhere comes first, since no other nodata value would help.
+  if first_clash is some(clash) { fail clash }
   io.write_stdout(grid.header())
   grid.cells.each_patch(batch_size, batch => {
     for text in cores.map(batch.patches(patch_size), patch => text_of(source, grid, patch)) {
@@ -128,17 +134,18 @@ fn print_grid(source: PyramidFile, grid: AsciiGrid, patch_size: Size) {
   })
 }
 
-// It doesn't fail with the damage, since the quickest core may not have the first in the file.
-fn first_damage(source: PyramidFile, grid: AsciiGrid, patch: Window) -> BadPyramid? {
-  source.each_row(
-    grid.level,
-    patch,
-    (y, row) => grid.check_row(patch.left, y, row),
-  ) catch BadPyramid(damage) {
-    return damage
+// Returns the patch's first damage, or else its first clash. It doesn't fail with them, since the
+// quickest core may not have the first in the file.
+fn flaw_in(source: PyramidFile, grid: AsciiGrid, patch: Window) -> Flaw? {
+  var clash: Clash? = none
+  source.each_row(grid.level, patch, (y, row) => {
+    grid.check_row(patch.left, y, row)
+    clash = clash else grid.first_clash(patch.left, y, row)
+  }) catch BadPyramid(damage) {
+    return :damage(damage)
   }
 
-  none
+  :clash(try clash)
 }
 
 fn text_of(source: PyramidFile, grid: AsciiGrid, patch: Window) -> Text {
