@@ -382,8 +382,11 @@ test "an export of a build's pyramid matches the model's" (
   with_tool(() => {
     write_file("in", grid.raster_file())
     expect run_command("build in out").exit_code == 0
-    expect run_command("export out {request.arguments()}")
-      == CommandResult { stdout: grid.exported(request) }
+    expected = (CommandResult { stdout: grid.exported(request) }) catch cell {
+      clash_at(cell.column, cell.row, cell.level, cell.no_data)
+    }
+
+    expect run_command("export out {request.arguments()}") == expected
   })
 }
 

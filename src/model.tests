@@ -172,6 +172,7 @@ pub data Request {
   place: [i128; 3],
   min_cover: Percent,
   has_counts: Bool,
+  no_data: Int? = none,
 }
 
 pub type Choice = level(Int) | fit(Int)
@@ -182,13 +183,14 @@ pub fn Request.arguments(self) -> Text {
     :fit(most) => "--fit {most}"
   }
 
-  words: List<Text> = [
+  var words: List<Text> = [
     choice,
     "--window {@window.0} {@window.1} {@window.2} {@window.3}",
     "--place {@place.map(units => decimal_text(units, 18)).join(" ")}",
     "--min-cover {@min_cover}{if @has_counts { " --counts" } else { "" }}",
   ]
 
+  if @no_data is some(value) { words.push("--nodata {value}") }
   words.join(" ")
 }
 
@@ -201,7 +203,13 @@ pub data DrawnRequest {
   scale: u8,
   min_cover: Percent,
   has_counts: Bool,
+  no_data: DrawnNoData,
 }
+
+// A likely value is one that a sample's means or counts often have.
+pub type DrawnNoData = default | likely(u8) | other(i32)
+
+const likely_values = [0, 1, 2, 3, 4, 16, 17, -1, 65504, -65504]
 
 pub fn DrawnRequest.on(self, grid: Grid) -> Request {
   (column, row) = (@window[0] % grid.width, @window[1] % grid.height)
@@ -214,6 +222,11 @@ pub fn DrawnRequest.on(self, grid: Grid) -> Request {
     place: [@place[0] * scale, @place[1] * scale, (Int(@place[2]).abs() + 1) * scale],
     min_cover: @min_cover,
     has_counts: @has_counts,
+    no_data: match @no_data {
+      :default => none
+      :likely(index) => likely_values[index % likely_values.size]
+      :other(value) => Int(value) % 1_000_000_000
+    },
   }
 }
 
@@ -239,8 +252,12 @@ fn Request.level_number(self) -> Int {
   }
 }
 
+// The first cell that has readings, and would be printed just as a hole is.
+pub data Mistaken { column: Int, row: Int, level: Int, no_data: Int }
+
 // What an export of this raster's pyramid prints.
 pub fn Grid.exported(self, request: Request) -> Text {
+  no_data = request.no_data else -99999
   (column, row, width, height) = request.window
   number = request.level_number()
   (level, side) = (pyramid(self)[number - 1], request.place[2] * 2.pow(number))
@@ -251,16 +268,21 @@ pub fn Grid.exported(self, request: Request) -> Text {
     "xllcorner {decimal_text(request.place[0] + columns[0] * side, 18)}",
     "yllcorner {decimal_text(request.place[1] - (rows[0] + rows.size) * side, 18)}",
     "cellsize {decimal_text(side, 18)}",
-    "NODATA_value -99999",
+    "NODATA_value {no_data}",
   ]
 
   for y in rows {
     values: List<Text> = columns.map(x => {
       index = y * level.grid.width + x
       (bits, count) = (level.grid.cells[index], level.coverage[index])
-      if 100 * count < request.min_cover * @square(x, y, 2.pow(number)).size { return "-99999" }
-      if request.has_counts { return "{count}" }
-      if is_nan(bits) { "-99999" } else { reading_text(bits) }
+      if 100 * count < request.min_cover * @square(x, y, 2.pow(number)).size { return "{no_data}" }
+      if is_nan(bits) {
+        return if request.has_counts { "0" } else { "{no_data}" }
+      }
+
+      text: Text = if request.has_counts { "{count}" } else { reading_text(bits) }
+      if text == "{no_data}" { fail Mistaken { column: x, row: y, level: number, no_data } }
+      text
     })
 
     lines.push(values.join(" "))
