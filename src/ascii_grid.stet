@@ -3,12 +3,12 @@ import half { F16 }
 import ./cell { Cell }
 import ./decimals { MapNumber }
 import ./layout { BadPyramid, Place }
+import ./no_data { NoData }
 import ./rows { Row }
 import ./shape { Shape }
 import ./window { Window }
 
-// No half float is this low.
-pub const default_no_data = -99999
+const largest_half_float = 65504
 
 // The map coordinates of the raster's top left corner, and the side of its cells.
 pub data Ground { west: MapNumber, north: MapNumber, side: MapNumber }
@@ -16,7 +16,7 @@ pub data Ground { west: MapNumber, north: MapNumber, side: MapNumber }
 pub type Percent = Int where 0 <= it <= 100
 
 // What's printed of each cell.
-pub data Style { has_counts: Bool = false, min_cover: Percent = 0, no_data: i32 = default_no_data }
+pub data Style { has_counts: Bool = false, min_cover: Percent = 0, no_data: NoData = no_data.usual }
 
 type Entry = no_data | mean(F16) | count(Int)
 
@@ -108,12 +108,18 @@ fn is_damaged(cell: Cell, beneath: i128) -> Bool {
 }
 
 // Looks in a part of row y, which begins at column `left`.
-pub fn AsciiGrid.first_clash(self, left: Size, y: Size, row: Row) -> Clash? {
+pub inline fn AsciiGrid.first_clash(self, left: Size, y: Size, row: Row) -> Clash? {
   require 1 <= @level.number <= 32
 
+  if not @style.can_clash() { return none }
   for index in 0..row.width() {
     if @style.clashes(row.cell(index), @raster.cells_beneath(@level.number, left + index, y)) {
-      return Clash { level: @level.number, column: left + index, row: y, no_data: @style.no_data }
+      return Clash {
+        level: @level.number,
+        column: left + index,
+        row: y,
+        no_data: @style.no_data.value,
+      }
     }
   }
 
@@ -126,7 +132,7 @@ pub fn AsciiGrid.add_row(self, edit text: Text, left: Size, y: Size, row: Row) {
   if @first_clash(left, y, row) is some(clash) { fail clash }
   for index in 0..row.width() {
     match @style.entry(row.cell(index), @raster.cells_beneath(@level.number, left + index, y)) {
-      :no_data => text.add_int(@style.no_data)
+      :no_data => text.add(@style.no_data.word)
       :mean(reading) => decimals.add_reading(edit text, reading)
       :count(count) => text.add_int(count)
     }
@@ -155,11 +161,15 @@ fn Style.entry(self, cell: Cell, beneath: i128) -> Entry {
   if cell.coverage == 0 { :no_data } else { :mean(cell.mean) }
 }
 
+fn Style.can_clash(self) -> Bool {
+  if @has_counts { @no_data.value > 0 } else { Int(@no_data.value).abs() <= largest_half_float }
+}
+
 // A hole's count of 0 may be the nodata value, since it is a hole.
 fn Style.clashes(self, cell: Cell, beneath: i128) -> Bool {
   match @entry(cell, beneath) {
     :no_data => false
-    :mean(reading) => F64(reading.to_f32()) == F64(@no_data)
-    :count(count) => count > 0 and count == @no_data
+    :mean(reading) => F64(reading.to_f32()) == F64(@no_data.value)
+    :count(count) => count > 0 and count == @no_data.value
   }
 }

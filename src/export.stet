@@ -5,6 +5,7 @@ import io
 import ./ascii_grid { AsciiGrid, Clash, Ground, Percent, Style }
 import ./decimals { MapNumber }
 import ./layout { BadPyramid, Place }
+import ./no_data { NoData }
 import ./pyramid_file { PyramidFile }
 import ./shape { Shape }
 import ./window { Window }
@@ -17,7 +18,7 @@ pub data Options {
   min_cover: Percent = 0,  // hide a cell if less of the raster beneath it than this is real
   counts: Bool,  // print counts in place of means
   // a whole number to mark holes and hidden cells, which no printed reading may equal
-  nodata: NoData = "{ascii_grid.default_no_data}",
+  nodata: NoData = no_data.usual,
 } where (level is none) != (fit is none), "exactly one of --level and --fit is needed"
 
 pub Options is cli.Cli {
@@ -40,15 +41,6 @@ fn ground_of(words: (Text, Text, Text)) -> Ground? {
   (west, north) = (try MapNumber.parse(words.0), try MapNumber.parse(words.1))
   side = try MapNumber.parse(words.2)
   if side.units > 0 { Ground { west, north, side } } else { none }
-}
-
-type NoData = Text where no_data_of(it) is not none, "takes an optional minus and 1 to 9 digits"
-
-fn no_data_of(word: Str) -> i32? {
-  digits = word.trim_prefix("-")
-  if digits.size > 9 { return none }
-  size = i32(try digits.parse_digits(10))
-  if word.starts_with("-") { -size } else { size }
 }
 
 // What the options ask for that the pyramid doesn't have.
@@ -99,8 +91,12 @@ fn choose_grid(raster: Shape, places: [Place], options: Options) -> AsciiGrid fa
   window = window_of(raster, options.window) else fail :window(raster)
   if options.fit is some(most) { number = window.finest_level_within(most) }
   ground = ground_of(options.place) else panic("a Placement has been checked")
-  no_data = no_data_of(options.nodata) else panic("a NoData has been checked")
-  style = Style { has_counts: options.counts, min_cover: options.min_cover, no_data }
+  style = Style {
+    has_counts: options.counts,
+    min_cover: options.min_cover,
+    no_data: options.nodata,
+  }
+
   AsciiGrid { raster, level: places[number - 1], cells: window.above(number), ground, style }
 }
 

@@ -490,9 +490,9 @@ test "a malformed option is refused before the file is looked at" with scenarios
     ("--fit 1 --min-cover 0.5", "--min-cover"),
     ("--fit 1 --nodata", "--nodata needs a value"),
     ("--fit 1 --nodata -+5", "--nodata needs a value"),
-    ("--fit 1 --nodata=-+5", "--nodata: takes"),
-    ("--fit 1 --nodata=", "--nodata: takes"),
-    ("--fit 1 --nodata=--5", "--nodata: takes"),
+    ("--fit 1 --nodata=-+5", "--nodata must be"),
+    ("--fit 1 --nodata=", "--nodata must be"),
+    ("--fit 1 --nodata=--5", "--nodata must be"),
     ("--fit 1 --nodata 5 --nodata 5", "--nodata was given twice"),
   )
   with_tool(() => {
@@ -657,7 +657,7 @@ test "a malformed nodata value is refused before the file is looked at" with sce
     write_file("notes.txt", "not a pyramid\n")
     result = run_command("export notes.txt --level 1 --nodata {value}")
     expect result.exit_code == 2 and result.stdout == ""
-    expect result.stderr.contains("--nodata: takes an optional minus and 1 to 9 digits")
+    expect result.stderr.contains("--nodata must be an optional minus and 1 to 9 digits")
   })
 }
 
