@@ -4,6 +4,7 @@ import ./cell { Cell }
 import ./decimals { MapNumber }
 import ./layout { BadPyramid, Place }
 import ./no_data { NoData }
+import ./proofs/rounding
 import ./rows { Row }
 import ./shape { Shape }
 import ./window { Window }
@@ -107,11 +108,43 @@ fn is_damaged(cell: Cell, beneath: i128) -> Bool {
   not mean.is_finite() or not (1 <= cell.coverage <= beneath)
 }
 
+// Whether this cell at (x, y) has readings and isn't hidden, yet its number is the nodata value.
+spec fn AsciiGrid.would_lose(self, x: Int, y: Int, cell: Cell) -> Bool {
+  require 1 <= @level.number <= 32
+
+  cell.coverage > 0
+    and 100 * cell.coverage >= @style.min_cover * @raster.area_beneath(x, y, 1 << @level.number)
+    and if @style.has_counts {
+      cell.coverage == @style.no_data.value
+    } else {
+      F64(cell.mean.to_f32()) == F64(@style.no_data.value)
+    }
+}
+
 // Looks in a part of row y, which begins at column `left`.
 pub inline fn AsciiGrid.first_clash(self, left: Size, y: Size, row: Row) -> Clash? {
   require 1 <= @level.number <= 32
+  proved require every x in left..left + row.width() { @allows(x, y, row.cell(x - left)) }
+  claim match result {
+    none => every x in left..left + row.width() { not @would_lose(x, y, row.cell(x - left)) }
+    some(clash) => clash.level == @level.number
+      and clash.row == y
+      and left <= clash.column < left + row.width()
+      and @would_lose(clash.column, y, row.cell(clash.column - left))
+      and every x in left..clash.column { not @would_lose(x, y, row.cell(x - left)) }
+  }
 
-  if not @style.can_clash() { return none }
+  // An export that doesn't choose its nodata value is never refused for it.
+  claim if @style.no_data.value == -99999 { result is none }
+
+  if not @style.can_clash() {
+    prove every x in left..left + row.width() { not @would_lose(x, y, row.cell(x - left)) } by {
+      only_small_values_are_means(row.cell(x - left).mean, @style.no_data.value)
+    }
+
+    return none
+  }
+
   for index in 0..row.width() {
     if @style.clashes(row.cell(index), @raster.cells_beneath(@level.number, left + index, y)) {
       return Clash {
@@ -128,6 +161,19 @@ pub inline fn AsciiGrid.first_clash(self, left: Size, y: Size, row: Row) -> Clas
 
 // Adds a part of row y, which begins at column `left`, unless it's damaged or has a clash.
 pub fn AsciiGrid.add_row(self, edit text: Text, left: Size, y: Size, row: Row) {
+  require 1 <= @level.number <= 32
+
+  // No reading that's printed can be mistaken for a hole.
+  claim if succeeds {
+    every x in left..left + row.width() {
+      match @style.entry(row.cell(x - left), @raster.cells_beneath(@level.number, x, y)) {
+        :no_data => true
+        :mean(mean) => F64(mean.to_f32()) != F64(@style.no_data.value)
+        :count(count) => row.cell(x - left).is_nan() or count != @style.no_data.value
+      }
+    }
+  }
+
   @check_row(left, y, row)
   if @first_clash(left, y, row) is some(clash) { fail clash }
   for index in 0..row.width() {
@@ -159,6 +205,12 @@ fn Style.entry(self, cell: Cell, beneath: i128) -> Entry {
   if i128(cell.coverage) * 100 < beneath * @min_cover { return :no_data }
   if @has_counts { return :count(cell.coverage) }
   if cell.coverage == 0 { :no_data } else { :mean(cell.mean) }
+}
+
+proof fn only_small_values_are_means(mean: F16, value: i32) {
+  claim if F64(mean.to_f32()) == F64(value) { Int(value).abs() <= largest_half_float }
+
+  rounding.is_in_range(mean)
 }
 
 fn Style.can_clash(self) -> Bool {

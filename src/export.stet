@@ -76,6 +76,7 @@ fn choose_grid(raster: Shape, places: [Place], options: Options) -> AsciiGrid fa
   claim succeeds == (has_level and window_of(raster, options.window) is not none)
   claim if succeeds {
     result.raster == raster
+      and result.style.no_data == options.nodata
       and places.has(result.level)
       and window_of(raster, options.window) is some(window)
       and result.cells == window.above(result.level.number)
