@@ -18,7 +18,22 @@ rows = [[cell for cell in cells[y:] + cells[:y] for _ in range(2)] for y in rang
 order = [y // 2 % 3 for y in range(10)]
 write_raster("raster", rows, order)
 subprocess.run([PROGRAM, "build", "raster", "pyramid"], check=True)
-check_export("pyramid", *halve(rows, order), 1, (0, 0, len(rows[0]), len(order)))
+for nodata in [None, -9999, 65505]:
+    check_export("pyramid", *halve(rows, order), 1, (0, 0, len(rows[0]), len(order)), nodata=nodata)
+
+
+def expect_refusal(options, exit_code, message):
+    for cores in [1, 2, 4, 64]:
+        result = subprocess.run(EXPORT + options, capture_output=True, env={**os.environ, "STET_CORES": str(cores)})
+        assert (result.returncode, result.stdout) == (exit_code, b"")
+        assert result.stderr.decode() == f"pyramid: {message}\n"
+
+
+# Every row has these readings, so only the first row's may be named.
+for nodata in [0, -32768, 65504]:
+    cell = f"the cell at column {readings.index(nodata)}, row 0 of level 1"
+    message = f"{cell} is {nodata}, and would be mistaken for a hole; choose another --nodata"
+    expect_refusal(["--nodata", str(nodata)], 2, message)
 
 if os.path.exists("/dev/full"):
     with open("/dev/full", "w") as full:
@@ -42,7 +57,5 @@ with open("pyramid", "r+b") as file:
     file.seek(24 + 4 * 3 * len(cells) + 2 * len(cells) + 8_191)
     file.write(b"\5" * (len(cells) - 8_191))
 
-for cores in [1, 2, 4, 64]:
-    result = subprocess.run(EXPORT, capture_output=True, env={**os.environ, "STET_CORES": str(cores)})
-    assert (result.returncode, result.stdout) == (1, b"")
-    assert result.stderr == b"pyramid: bad pyramid: the cell at column 8191, row 4 of level 1 is damaged\n"
+for options in [[], ["--nodata", "0"]]:
+    expect_refusal(options, 1, "bad pyramid: the cell at column 8191, row 4 of level 1 is damaged")

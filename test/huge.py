@@ -54,6 +54,8 @@ for number in range(1, 18):
     window = (SIDE - side, SIDE - side, side, side)
     seconds = [check_export("pyramid", rows, order, number, window, c) for c in [False, True, False]]
     assert min(seconds) < 1, (number, seconds)
+    seconds = [check_export("pyramid", rows, order, number, window, nodata=-9999) for _ in range(3)]
+    assert min(seconds) < 1, (number, seconds)
 
 os.remove("raster")
 os.remove("pyramid")

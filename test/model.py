@@ -70,17 +70,18 @@ def check_pyramid(path, rows, order):
 
 
 @functools.cache
-def mean_text(mean):
-    return "-99999" if math.isnan(mean) else format(decimal.Decimal(mean + 0.0), "f")
+def mean_text(mean, hole):
+    return hole if math.isnan(mean) else format(decimal.Decimal(mean + 0.0), "f")
 
 
-def check_export(path, rows, order, number, window, has_counts=False):
+def check_export(path, rows, order, number, window, has_counts=False, nodata=None):
     """Takes the rows of level `number`, and compares all of an export. Returns its seconds."""
     column, row, width, height = window
     left, right = column >> number, math.ceil((column + width) / 2**number)
     top, bottom = row >> number, math.ceil((row + height) / 2**number)
+    hole = "-99999" if nodata is None else str(nodata)
     lines = [
-        " ".join(str(count) if has_counts else mean_text(mean) for mean, count in cells[left:right])
+        " ".join(str(count) if has_counts else mean_text(mean, hole) for mean, count in cells[left:right])
         for cells in rows
     ]
     header = [
@@ -89,10 +90,12 @@ def check_export(path, rows, order, number, window, has_counts=False):
         f"xllcorner {left << number}",
         f"yllcorner {-bottom << number}",
         f"cellsize {1 << number}",
-        "NODATA_value -99999",
+        f"NODATA_value {hole}",
     ]
 
     options = ["--level", str(number), "--window", *map(str, window)] + ["--counts"] * has_counts
+    if nodata is not None:
+        options += ["--nodata", hole]
     start = time.monotonic()
     output = subprocess.check_output([os.environ["PROGRAM"], "export", *options, path])
     seconds = time.monotonic() - start
