@@ -64,11 +64,11 @@ Export level 1, and then the top. That cell is 20, and not the 35 of an unweight
     20
 
 ## Exporting
-    pyramid export PYRAMID (--level N | --fit N) [--counts]
+    pyramid export PYRAMID (--level N | --fit N) [--counts] [--nodata VALUE]
         [--window COLUMN ROW WIDTH HEIGHT] [--place WEST NORTH SIZE] [--min-cover PERCENT]
 
 An export changes no file, and prints the top row first. Every number is exact, in plain decimals,
-with no exponent, needless zero or minus on zero. A hole, which is any NaN, is -99999.
+with no exponent, needless zero or minus on zero. A hole, which is any NaN, is the nodata value.
 
 - `--level N` picks a level, numbered as in a build's report.
 - `--fit N`, at least 1, picks the finest level whose export has at most N columns and N rows.
@@ -78,9 +78,12 @@ with no exponent, needless zero or minus on zero. A hole, which is any NaN, is -
   above 0. The default is 0 0 1. Each has an optional minus, 1 to 9 digits, and optionally a point and
   1 to 18 more. Columns run east, and rows south. A cell of level N has a side of SIZE times 2^N, even
   where it overhangs the raster's edge.
-- `--min-cover`, a whole number from 0 (the default) to 100, prints a cell as -99999 if its count is
-  less than that percentage of the raster's cells beneath it. An overhanging cell has fewer of those.
+- `--min-cover`, a whole number from 0 (the default) to 100, prints a cell as the nodata value if
+  its count is less than that percentage of the raster's cells beneath it. An overhanging cell has
+  fewer of those.
 - `--counts` prints counts in place of means. A hole's is 0, unless it's hidden.
+- `--nodata`, an optional minus and 1 to 9 digits, is the value on the `NODATA_value` line, in each hole
+  and in each hidden cell. The default is -99999. It's printed as other numbers are, so `-0` is 0.
 
 The first of these refusals that applies wins, and prints nothing on standard output.
 1. A malformed option, an empty window, or both or neither of `--level` and `--fit`: exit 2.
@@ -90,6 +93,9 @@ The first of these refusals that applies wins, and prints nothing on standard ou
 5. A damaged cell among those to export, hidden or not: exit 1. The first in the file's order is named,
    by the level's own columns and rows. Damaged means infinite, NaN with a count, a reading with none,
    or a count above the raster's cells beneath it. Damage elsewhere is ignored.
+6. A cell that has readings and isn't hidden, but would be printed as the nodata value: exit 2. A GIS
+   would take it for a hole. The first is named. A mean can be 0 or -32768, but never -9999 or beyond
+   65504 either way. With `--counts`, only a value above 0 can be refused.
 
 An export also exits with 1, perhaps after printing a part, if a read or a write fails, as it does
 after `| head`, or if the pyramid's size or modification time changes meanwhile. A build may replace
@@ -155,10 +161,13 @@ never panics when its output is the right size. Nothing says that the code aroun
   means.
 - A run of cells is refused exactly when one is damaged, and the first of those is named. No cell is
   damaged in a level that's pooled as above from a raster with no infinite cell.
+- No mean that's printed equals the nodata value, and no count does but a hole's 0. The search for such
+  cells in a run finds the first, finds one only if there is one, and finds none for -99999.
 - The first header and the file's size are accepted if they're a build's, and no others are.
 
 That it reads its options and the right bytes, checks each level's header, applies these rules to every
-cell in order, and writes the numbers in decimals is only tested.
+cell in order, and writes the numbers in decimals is only tested. So is that the header, the holes and
+the hidden cells all have the chosen nodata value, and that a refusal comes before anything is printed.
 
 **The file.**
 - Each level's sides are the previous level's halved and rounded up, and the levels end at 1 x 1.
@@ -183,8 +192,9 @@ panics before it saves anything if not. That a job runs the band with its number
   under 6 GB free.
 - What an export prints. It's compared with a model for drawn rasters and options, and with another
   at each level of that large pyramid. Every finite half float is written exactly, and none as -99999.
-- Which damaged cell is named, for drawn cuts and on 1 to 64 real threads. An export fails if its
-  output is full or closed, or its pyramid is written meanwhile. Its memory was measured by hand.
+- Which cell is named as damaged, or as equal to the nodata value, for drawn cuts and on 1 to 64 real
+  threads. An export fails if its output is full or closed, or its pyramid is written meanwhile. Its
+  memory was measured by hand.
 - Which infinite cell is named, for drawn rasters and cuts, and on 1 to 64 real threads.
 - Which outputs are replaced, for drawn contents, through a link, and for a file that comes during the
   build.
