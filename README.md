@@ -127,54 +127,63 @@ or high takes up to twice the raster's size on disk. An earlier pyramid keeps it
 one is whole.
 
 ## What's proved
-These hold for every input, whenever the functions return. None rests on a tested claim.
+These hold for every input, whenever the functions return. None rests on a tested claim. Nothing says
+that the program never panics, though the pooling doesn't when its output is the right size.
 
-**The pooling.** A build makes every level with `Level.halve`. If that's given a raster, and then each
-level that it gives, every parent keeps these rules, whether the 32-bit or the 64-bit loop made it:
+**The pooling.** A build makes every level with `Level.halve`, which computes in 32-bit or 64-bit
+floats. Either way, when a raster is halved again and again, every parent keeps these rules:
 - It's NaN exactly when all of its children are, and is then 0x7e00.
-- Its coverage is the number of real original cells beneath it.
+- Its coverage is the number of real original cells beneath it. In levels 1 to 3, that fits its byte.
 - It lies between its smallest and largest present children.
-- If none is infinite, it's their weighted mean, to within 1 part in 2,048, plus 3.1e-8, plus a
-  millionth of the same mean of their absolute values. That's about one rounding, but it doesn't
+- If no child is infinite, it's their weighted mean, to within about one rounding. The bound is 1 part
+  in 2,048, plus 3.1e-8, plus a millionth of the same mean of their absolute values. That doesn't
   always settle the last bit.
 - It's finite or a hole, if the raster has no infinite cell.
 
-The 64-bit rule for one block gives exactly the rounding of its 64-bit mean, where no child is
-infinite. The vector loop over pairs of columns gives the same bits as the plain loop, which applies
-that rule one cell at a time.
+A level is pooled from the rounded means of the one before, so a coarse cell can be further than that
+from the mean of the original cells. The top of the row 2048, 2050, -2048, -2048 is 0, and not 0.5.
 
-These proofs are about whole levels, and a build halves a few rows at a time. That it reads the right
-rows, and that the bytes it then writes are theirs, is only tested.
+In 64-bit floats, the last bit is proved too: a parent of finite children is exactly their 64-bit mean,
+rounded once. The fast loop over pairs of columns gives the same bits as the plain loop, which takes
+one cell at a time.
 
-**Infinite cells.** No row that a build pools from its raster has an infinite cell. When it refuses a
-strip of rows, the cell that it names is infinite, and is the first such in that strip. That this is
-the first in the whole raster, and that an infinite 1 x 1 raster is refused, is only tested.
+These proofs are about whole levels, and a build halves a strip of a few rows at a time. That it reads
+the right rows, and that the bytes it then writes are theirs, is only tested.
 
-**The counts** of levels 1 to 3 always fit their byte, in a build and in an estimate, and pooling
-never panics when its output is the right size. Nothing says that the code around it never panics.
+**Infinite cells.** A build never pools an infinite cell of its raster. When it refuses a strip, the
+cell that it names is the first infinite one in that strip. That this is the first in the whole
+raster, and that an infinite 1 x 1 raster is refused, is only tested.
 
-**An export,** which uses no file operation but reading. These are about numbers, before they're text.
+**An export** uses no file operation but reading. These rules are proved of its numbers, and not of the
+text that it prints:
 - It takes the level that's asked for, or the finest that fits, and exactly the cells of it that have
   some of the window beneath them. It refuses a level or a window exactly when the pyramid lacks it.
 - The corner and the cell size put every cell's edges on those of the ground that it was pooled from.
-- A cell gives its own mean or count. It gives no data exactly when it's too thin, or is a hole among
-  means.
-- A run of cells is refused exactly when one is damaged, and the first of those is named. No cell is
-  damaged in a level that's pooled as above from a raster with no infinite cell.
-- No mean that's printed equals the nodata value, and no count does but a hole's 0. The search for such
-  cells in a run finds the first, finds one only if there is one, and finds none for -99999.
-- The first header and the file's size are accepted if they're a build's, and no others are.
+- A cell gives its own mean or count. It gives the nodata value instead exactly when `--min-cover`
+  hides it, or it's a hole in an export of means.
+- The check for damage finds the first damaged cell of those that it's given, and passes them if
+  there's none. It finds none in a level that's pooled as above from a raster with no infinite cell.
+  "Damaged" is as in refusal 5, so a cell that was changed to another possible value passes.
+- No mean or count that it gives equals the nodata value, except a hole's count of 0. That's checked
+  on every export, which refuses such a cell. The check finds the first of those that it's given,
+  passes them if there's none, and always passes for -99999.
+- A pyramid's first header and its size are accepted if they're a build's, and no others are.
 
-That it reads its options and the right bytes, checks each level's header, applies these rules to every
-cell in order, and writes the numbers in decimals is only tested. So is that the header, the holes and
-the hidden cells all have the chosen nodata value, and that a refusal comes before anything is printed.
+The rest of an export is only tested:
+- reading the options and passing them to these rules, reading the right bytes, and checking each
+  level's header
+- applying the rules to every cell in order, so that the cell that's named is the first in the export,
+  and a refusal comes before anything is printed
+- writing the numbers in decimals, and the same nodata value in the header, the holes and the hidden
+  cells
 
 **The file.**
 - Each level's sides are the previous level's halved and rounded up, and the levels end at 1 x 1.
-- The headers hold what's described above, and they and the levels tile the file, with no gap or
+- The headers hold what's described above, and they and the levels fill the file, with no gap or
   overlap.
-- Each band writes just its own rows of each level. If every band is run once, a build that succeeds
-  has written each byte of the file exactly once.
+- A build cuts the raster into bands of rows, which the cores share. Each band writes just its own rows
+  of each level. If every band is run once, a build that succeeds has written each byte of the file
+  exactly once.
 - Nothing is written until the whole file's space has been asked for.
 - A raster's header is accepted exactly when it's well formed and matches the size of its file.
 - An output's first bytes allow it to be replaced exactly when there are none, or they begin with
@@ -185,8 +194,8 @@ No proof follows the bands across the cores. The build checks that each job fini
 panics before it saves anything if not. That a job runs the band with its number is only tested.
 
 ## What's only tested
-- The last bit of a mean from the 32-bit loop, which pools most of levels 1 to 3. It's compared with
-  the 64-bit rule, and whole levels are compared with a model in exact integers.
+- The last bit of a mean that's computed in 32-bit floats, as most in levels 1 to 3 are. It's compared
+  with the 64-bit one, and whole levels are compared with a model in exact integers.
 - What's in a built file. Whole files are compared with models byte for byte, up to a 70,001 x 70,001
   raster, whose pyramid is over 4 GiB and has counts over 2^32. That test is skipped on a disk with
   under 6 GB free.
