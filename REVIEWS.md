@@ -64,3 +64,56 @@ Each of these is as README.md or NOTES.md has it, and I saw each happen.
   with 0. A build does the same with a raster that's written through a memory map, as you've accepted.
 - **Are four bytes enough to know a pyramid?** A text file that begins "NDP1 is the format of my
   pyramids" is replaced by a build to its name. That's the rule that you asked for.
+
+## 2027-01-07, at 1d68580, a second look
+The code is as it was for the review above, so its bugs and questions stand. I looked where it didn't,
+and again found no wrong cell, count or position, and no lost data. There are three more small bugs.
+Each needs the user to do something while a build runs.
+
+### What I tried
+- The output's name, mode and folder, the hidden file and the raster, each changed during a build. Also
+  40 builds at once to one name, and outputs with hard links, owners, attributes and 255-byte names.
+- About 40 faults injected into the built program's reads, writes, syncs, rename and threads. Low limits
+  on open files, file size, stack and memory, and a memory disk that's too small. Each build left the
+  old pyramid or the whole new one, and no export that was cut short exited with 0.
+- Rasters and pyramids that were out of the cache or partly in it, and a processor without AVX-512, as
+  valgrind plays one. Exports to a terminal, a socket and a non-blocking pipe.
+- The tallest raster, 1 x 4,294,967,295, and one of 2,147,483,651 x 1: their last cells, their top
+  counts, and an infinite last cell.
+- 300 exports against my own exact model, at the widths where an export changes how it reads or cuts a
+  row, and about 40 other spellings of the options.
+- Estimates against builds for 30 shapes and kinds of readings, and times on a busy machine.
+- The gap that README.md names, of rounding at each level. On made-up sea temperatures in kelvin and a
+  high plateau, levels 4, 6 and 10 were at most about one half-float step from the true mean.
+
+I didn't try a user who isn't root, a network disk, or the widest raster, which needs too much memory.
+
+### Bugs, worst first
+They use a sparse raster of zeros, which takes about a second to build, and an empty folder `out`:
+
+    python3 -c "import struct; f = open('z.ndr', 'wb'); f.write(struct.pack('<4sII', b'NDR1', 40000, 40000)); f.truncate(12 + 2 * 40000 * 40000)"
+
+1. **A pyramid that's made private during its rebuild is made public again.**
+   - Input: with an earlier pyramid of mode 644 at `out/o`,
+     `pyramid build z.ndr out/o & sleep 0.2; chmod 600 out/o; wait`.
+   - Right: `out/o` has mode 600, as it does if the `chmod` comes just before the build or just after.
+     Its owner has shut other users out.
+   - Seen, 3 times of 3: exit 0, no message, and mode 644, so everyone can read the new pyramid.
+2. **A link or a pipe that takes the output's name during a build is destroyed.**
+   - Input: `echo notes > out/notes; pyramid build z.ndr out/o & sleep 0.2; ln -s notes out/o; wait`.
+   - Right: exit 2, and the link stays, as when it's made before the build. Rule 8 lets a build replace
+     only an empty file or a pyramid. README.md says that only a file that comes between the last look
+     and the rename can be lost, and this one came long before. A plain file that comes then is kept.
+   - Seen, 3 times of 3: exit 0, no message, and a pyramid in place of the link. `out/notes` is unharmed.
+     `mkfifo out/o` in place of the `ln` loses the pipe in the same way.
+   - A likelier way to meet it is to move the earlier pyramid elsewhere during a build, and leave a link
+     to it. The link is replaced, and the moved pyramid stays stale (3 of 3). A link that's there from
+     the start is followed.
+3. **Time spent suspended is reported as a level's core time.**
+   - Input: `pyramid build z.ndr out/o`, with Ctrl-Z (SIGTSTP) after 0.3 s, and SIGCONT 5 s later.
+   - Right: about 500, 140 and 35 ms for levels 1 to 3, as without the pause. README.md says that core
+     time "is spent pooling" the level, and SPEC.md has users size jobs by it.
+   - Seen, 8 times of 10: 5 s is added to one or two levels. One report had 5,039 ms for level 3, and
+     another a total of 10.8 s, where the whole process had used 2.7 s of processor time.
+   - Waiting for a core counts too. Beside 12 busy processes on four cores, a 30,000 x 30,000 build's
+     total went from about 0.5 s to about 1.4 s, though it used no more processor time.
