@@ -18,3 +18,22 @@ test "a file that may be written but not read isn't replaced" {
 test "a read-only file is refused for what it holds, before it's refused for its mode" {
   expect save_over("mine", 0o444) fails NotAPyramid { name: "folder/out" }
 }
+
+fn kind_of(path: Path) -> system.FileKind? { file_details.metadata(path, follow: false)?.kind }
+
+fn is_saved(path: Path, meanwhile: fn() fails io.Error) -> Bool {
+  save(path, out => {
+    out.write_at(0, "NDP1, new")
+    meanwhile()
+  }) catch _ {
+    return false
+  }
+
+  true
+}
+
+test "a link that's made during a build stays" {
+  io.save("notes", "notes")
+  expect not is_saved("out", () => file_details.make_symlink("notes", "out"))
+  expect kind_of("out") == :link
+}
