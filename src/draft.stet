@@ -43,6 +43,12 @@ pub fn save<T: Owned, E>(path: Path, fill: fn(Draft) -> T fails E | io.Error) ->
 // Another file may have taken the name during the build. A sync can take seconds, so it comes
 // before the last look, and leaves the one in `commit` nothing to do.
 fn put_in_place(pending: PendingFile, folder: io.Folder, name: Str, path: Path) {
+  // The rename would replace anything, so the last look has to have found nothing of the user's.
+  claim before PendingFile.commit(_) {
+    last io.Folder.stat(folder, name) returned found
+      and (found is none or (found?.kind == :file and last layout.is_replaceable returned true))
+  }
+
   match Disk.sync_yielding(pending.file, whole: true) {
     :done => {}
     :failed(reason) => fail io.error(path, reason)

@@ -37,3 +37,37 @@ test "a link that's made during a build stays" {
   expect not is_saved("out", () => file_details.make_symlink("notes", "out"))
   expect kind_of("out") == :link
 }
+
+type Thing = nothing | empty | pyramid | notes | link | pipe | folder
+
+// A link leads to "beyond".
+fn make(thing: Thing, path: Path) {
+  match thing {
+    :nothing => {}
+    :empty => io.save(path, "")
+    :pyramid => io.save(path, "NDP1, mine")
+    :notes => io.save(path, "notes")
+    :link => file_details.make_symlink("beyond", path)
+    :pipe => file_details.make_pipe(path, 0o644)
+    :folder => io.make_folders(path)
+  }
+}
+
+test "nothing that takes the name during a build is replaced, but an empty file or a pyramid" {
+  (earlier, later) = (each(Thing.nothing, :pyramid), each(Thing.all))
+  make(earlier, "out")
+  make(if later is :link { each(Thing.all) } else { :nothing }, "beyond")
+  var before = List<io.Entry>()
+  was_saved = is_saved("out", () => {
+    io.remove("out")
+    make(later, "out")
+    before = io.list(".").filter(entry => not entry.name.starts_with("."))
+  })
+
+  expect was_saved == (later is :nothing | :empty | :pyramid)
+  if was_saved {
+    expect Fs.files["out"] == "NDP1, new".bytes
+  } else {
+    expect io.list(".") == before
+  }
+}
