@@ -14,7 +14,7 @@
 5. Each level's width and height are the previous level's halved and rounded up, down to 1 by 1.
 6. My raster is never changed, and a run that fails never leaves me half a pyramid.
 7. Every byte of a saved pyramid was written by its build, once.
-8. A build never replaces a file of mine, unless it's empty or a pyramid.
+8. A build never replaces anything of mine but an empty file or a pyramid.
 9. A build succeeds only if its raster has no infinite cell, so every cell that it saves is finite or
    a hole.
 10. Each exported mean or count is exactly the pyramid's, and no reading can be mistaken for a hole.
@@ -32,6 +32,8 @@
 - A 1 by 1 raster has no coarser levels, so its pyramid is only a header. A side of 0 is refused.
 - A raster and a pyramid have to be regular files, and not pipes.
 - An output that's the build's own raster is refused as such, whatever it holds.
+- A link at the output is followed once, as the build starts. If it's then pointed elsewhere, it stays
+  so, and the pyramid still goes where it first led.
 - An output that can't be read fails the build with 1, even if it's empty.
 - A build sets the whole pyramid's space aside first, so a disk that's too full fails it at once,
   before any infinite cell is found. On a file system that can't set space aside, the build fails when

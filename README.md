@@ -16,6 +16,10 @@ other file is left as it was, and the build exits with 2 before it looks at the 
 the output again once the new pyramid is on the disk, so only a file that takes the name in the
 moment between that and the rename can be lost.
 
+A symbolic link that's at the output from the start is followed. One that takes the pyramid's name
+during the build is neither followed nor replaced, and the build exits with 2. A folder, a pipe, a
+socket or a device stays whenever it came, and the build exits with 1.
+
 An infinity is no reading, and only NaN marks a hole. A build refuses a raster that has an infinite
 cell as a bad one, and names the first in the file's order by its column and row, which count from 0.
 An estimate refuses no infinity. A build that's refused keeps any earlier pyramid, and leaves no new
@@ -187,7 +191,8 @@ The rest of an export is only tested:
 - Nothing is written until the whole file's space has been asked for.
 - A raster's header is accepted exactly when it's well formed and matches the size of its file.
 - An output's first bytes allow it to be replaced exactly when there are none, or they begin with
-  `NDP1`. That a build reads them, and heeds the answer, is only tested.
+  `NDP1`. A build only renames its pyramid if its last look found nothing at that name, or a regular
+  file that passed this check. That the check is given the file's own first bytes is only tested.
 
 ## What's checked on every build
 No proof follows the bands across the cores. The build checks that each job finished exactly once, and
@@ -205,8 +210,8 @@ panics before it saves anything if not. That a job runs the band with its number
   threads. An export fails if its output is full or closed, or its pyramid is written meanwhile. Its
   memory was measured by hand.
 - Which infinite cell is named, for drawn rasters and cuts, and on 1 to 64 real threads.
-- Which outputs are replaced, for drawn contents, through a link, and for a file that comes during the
-  build.
+- Which outputs are replaced, for drawn contents, through a link, and for a file, a link, a pipe, a
+  socket or a folder that comes during the build.
 - A kill, a power cut or a failing disk leaves the old output or the new one, and a build whose output
   is its own raster is refused. Ctrl-C, SIGTERM and SIGHUP leave no other file behind.
 - A build fails if its raster's size or modification time changes while it's read. A disk that's too

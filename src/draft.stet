@@ -10,6 +10,7 @@ import ./proofs/tiling { in_range }
 pub type Draft { file: FileId, path: Path }
 
 pub data NotAPyramid { name: Text }
+pub data TakenByLink { name: Text }
 
 // Saves what `fill` writes, as `io.save` would, unless that would replace a file that's neither
 // empty nor a pyramid. If anything fails, the earlier output stays.
@@ -26,7 +27,8 @@ pub fn save<T: Owned, E>(path: Path, fill: fn(Draft) -> T fails E | io.Error) ->
 
   var is_filling = false
   {
-    check_replaceable(folder, name, path)
+    // A link that wasn't followed, such as /dev/stdout, is for the library to refuse.
+    check_replaceable(folder, name, path) catch TakenByLink(_) {}
     file_changes.with_uncommitted_file_in(folder, name, SaveOptions { mode: 0o666 }, pending => {
       is_filling = true
       result = fill(Draft { file: pending.file, path })
@@ -60,10 +62,15 @@ fn put_in_place(pending: PendingFile, folder: io.Folder, name: Str, path: Path) 
   pending.commit()
 }
 
-// A folder, a pipe or a device is left for the library to refuse.
 fn check_replaceable(folder: io.Folder, name: Str, path: Path) {
   stat = folder.stat(name) else return
-  if stat.kind is not :file { return }
+  match stat.kind {
+    :file => {}
+    :link => fail TakenByLink { name: path.display() }
+    :folder => fail io.error(path, :is_folder)
+    :pipe | :socket | :char_device | :block_device | :unknown => fail io.error(path, :not_file)
+  }
+
   file = folder.open(name)
   start = file.read_exact(0, min(file.size(), layout.header_size)) else fail file.error(:changed)
   if not layout.is_replaceable(start) { fail NotAPyramid { name: path.display() } }

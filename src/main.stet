@@ -64,6 +64,9 @@ fn run(command: Command) -> u8 {
       draft.NotAPyramid(output) => {
         report_error(2, "{output.name} isn't a pyramid, so it won't be replaced")
       }
+      draft.TakenByLink(output) => {
+        report_error(2, "{output.name} became a link during the build, so it won't be replaced")
+      }
       layout.BadRaster(problem) => report_error(1, "bad raster: {problem}")
       layout.BadPyramid(problem) => report_error(1, "bad pyramid: {problem}")
       export.Missing(problem) => report_error(2, "{problem}")

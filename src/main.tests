@@ -1,5 +1,6 @@
 // These tests run the real main on a simulated machine.
 import codec
+import file_details
 import server/scenarios {
   CommandResult, check_all_or_nothing, check_concurrent, read_file, read_file_bytes, run_command,
   main_host, start_command, wait, write_file,
@@ -217,6 +218,29 @@ test "a file that's saved under the output's name while a build reads or syncs i
     expect build.stderr() == not_a_pyramid(output).stderr
     expect read_file(output) == "mine"
     expect file_names().all(name => not name.starts_with("."))
+  })
+}
+
+fn make_link(target: Path, at: Path) {
+  main_host().edit_disk(disk => {
+    with Fs, Disk, FileInfo, FileControl = edit disk {
+      file_details.make_symlink(target, at) catch problem { panic("{problem}") }
+    }
+  })
+}
+
+test "a link that takes the pyramid's name while a build reads or syncs is kept" with scenarios {
+  delay = 1ms * each(1..=6)
+  with_tool(() => {
+    build = start_command("build land out")
+    wait(delay)
+    write_file("moved", earlier_output)
+    scenarios.remove_file("out")
+    make_link("moved", "out")
+    expect build.wait_for_exit(1s) == 2
+    expect build.stderr()
+      == "pyramid: out became a link during the build, so it won't be replaced\n"
+    expect read_file("moved") == earlier_output and file_names() == ["land", "moved", "sea"]
   })
 }
 

@@ -1,0 +1,66 @@
+#!/usr/bin/env python3
+# Suspends builds on a real disk, changes what's at their output, and checks what they then do.
+import os
+import signal
+import socket
+import subprocess
+import time
+
+from model import write_raster
+
+EARLIER = "NDP1, earlier"
+
+
+def suspended_build():
+    """Starts a build, and suspends it once its draft has been given its space."""
+    names = set(os.listdir("work"))
+    build = subprocess.Popen(
+        [os.environ["PROGRAM"], "build", "raster", "work/o"],
+        env={**os.environ, "STET_CORES": "1"},
+        stdout=subprocess.PIPE,
+        stderr=subprocess.PIPE,
+        text=True,
+    )
+    while not any(os.path.getsize(f"work/{name}") for name in set(os.listdir("work")) - names):
+        assert build.poll() is None, "it ended before a draft was seen"
+        time.sleep(0.001)
+
+    build.send_signal(signal.SIGSTOP)
+    return build
+
+
+def finish(build):
+    build.send_signal(signal.SIGCONT)
+    message = build.communicate()[1]
+    return build.returncode, message
+
+
+def write(path, text):
+    with open(path, "w") as file:
+        file.write(text)
+
+
+def check_newcomer(make, exit_code, message):
+    write("work/o", EARLIER)
+    build = suspended_build()
+    os.rename("work/o", "work/moved")
+    make("work/o")
+    made = os.lstat("work/o")
+    code, printed = finish(build)
+    assert code == exit_code and printed.startswith(f"pyramid: work/o{message}"), (code, printed)
+    assert os.lstat("work/o") == made and open("work/moved").read() == EARLIER
+    assert sorted(os.listdir("work")) == ["moved", "o"]
+    os.remove("work/o")
+    os.remove("work/moved")
+
+
+# A narrow raster is slow to pool for its size, so there's time to suspend it. Zeros take no space.
+write_raster("raster", [[(0.0, 1)] * 31], [0] * 4_000_000)
+os.mkdir("work")
+
+for target in ["moved", "missing", "."]:
+    check_newcomer(lambda path: os.symlink(target, path), 2, " became a link")
+for make in [os.mkfifo, socket.socket(socket.AF_UNIX).bind]:
+    check_newcomer(make, 1, ": it's a pipe, a socket or a device")
+
+os.remove("raster")
