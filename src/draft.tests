@@ -71,3 +71,9 @@ test "nothing that takes the name during a build is replaced, but an empty file 
     expect io.list(".") == before
   }
 }
+
+test "a pyramid that's made private during its rebuild stays private" {
+  make(:pyramid, "out")
+  expect is_saved("out", () => file_details.chmod("out", 0o600))
+  expect file_details.metadata("out", follow: false)?.mode == 0o600
+}
