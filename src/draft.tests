@@ -77,3 +77,71 @@ test "a pyramid that's made private during its rebuild stays private" {
   expect is_saved("out", () => file_details.chmod("out", 0o600))
   expect file_details.metadata("out", follow: false)?.mode == 0o600
 }
+
+type Person = Int where 0 <= it <= 2
+type Mode = Int where 0 <= it <= 0o7777
+type Change = mode(Mode) | owner(Person) | group(Person) | removed | remade(is_empty: Bool)
+
+// Root makes the changes, whoever builds.
+fn apply(changes: [Change], path: Path) {
+  builder = replace(edit Fs.user, 0)
+  for change in changes {
+    if not io.exists(path) and change is not :remade(_) { continue }
+    match change {
+      :mode(mode) => file_details.chmod(path, mode)
+      :owner(user) => file_details.chown(path, user, none)
+      :group(group) => file_details.chown(path, none, group)
+      :removed => io.remove(path)
+      :remade(is_empty) => {
+        io.remove(path)
+        make(if is_empty { :empty } else { :pyramid }, path)
+      }
+    }
+  }
+
+  Fs.user = builder
+}
+
+fn state_of(path: Path) -> (Int, Int, Int, Int)? {
+  found = try file_details.metadata(path, follow: false)
+  (found.mode, found.user, found.group, found.size)
+}
+
+fn expect_same_outcome(builder: Person, earlier: [Change], changes: [Change]) {
+  (Fs.user, Fs.group) = (builder, builder)
+  make(:pyramid, "before")
+  make(:pyramid, "during")
+  apply(earlier + changes, "before")
+  apply(earlier, "during")
+  was_saved = is_saved("before", () => {})
+  var has_begun = false
+  is_saved_too = is_saved("during", () => {
+    has_begun = true
+    apply(changes, "during")
+  })
+
+  // The earlier pyramid itself may have been refused.
+  if not has_begun { return }
+  expect is_saved_too == was_saved and state_of("during") == state_of("before")
+  expect io.list_names(".").all(name => not name.starts_with("."))
+}
+
+test "permissions that change during a build act as if they had changed just before it" (
+  builder: Person,
+  earlier: List<Change>,
+  changes: List<Change>,
+) {
+  expect_same_outcome(builder, earlier, changes)
+}
+
+test "so does each single change, whoever builds" {
+  earlier = each<List<Change>>([], [:mode(0o600)], [:mode(0o666), :owner(2)], [:removed])
+  change = each(
+    Change.mode(each(0o600, 0o664, 0o444, 0o4755)),
+    :owner(2),
+    :group(2),
+    :removed,
+    :remade(true),
+  )
+  expect_same_outcome(each(0, 1), earlier, [change])
+}
