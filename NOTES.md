@@ -34,6 +34,8 @@
 - An output that's the build's own raster is refused as such, whatever it holds.
 - A link at the output is followed once, as the build starts. If it's then pointed elsewhere, it stays
   so, and the pyramid still goes where it first led.
+- If the earlier pyramid is removed or moved away during a build, the new one gets the permissions of
+  any new file. Extended attributes, other than the access control list, are those from the start.
 - An output that can't be read fails the build with 1, even if it's empty.
 - A build sets the whole pyramid's space aside first, so a disk that's too full fails it at once,
   before any infinite cell is found. On a file system that can't set space aside, the build fails when

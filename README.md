@@ -20,6 +20,10 @@ A symbolic link that's at the output from the start is followed. One that takes 
 during the build is neither followed nor replaced, and the build exits with 2. A folder, a pipe, a
 socket or a device stays whenever it came, and the build exits with 1.
 
+A rebuilt pyramid keeps the earlier one's mode, group and access control list, and its owner if root
+builds it. They're taken at that last look, so a change during the build counts as if it had come just
+before. If they can't be kept, or the earlier pyramid may not be written, the build exits with 1.
+
 An infinity is no reading, and only NaN marks a hole. A build refuses a raster that has an infinite
 cell as a bad one, and names the first in the file's order by its column and row, which count from 0.
 An estimate refuses no infinity. A build that's refused keeps any earlier pyramid, and leaves no new
@@ -212,6 +216,8 @@ panics before it saves anything if not. That a job runs the band with its number
 - Which infinite cell is named, for drawn rasters and cuts, and on 1 to 64 real threads.
 - Which outputs are replaced, for drawn contents, through a link, and for a file, a link, a pipe, a
   socket or a folder that comes during the build.
+- The new pyramid's mode, owner and group, for drawn changes during a build. Access control lists are
+  tried on a real disk.
 - A kill, a power cut or a failing disk leaves the old output or the new one, and a build whose output
   is its own raster is refused. Ctrl-C, SIGTERM and SIGHUP leave no other file behind.
 - A build fails if its raster's size or modification time changes while it's read. A disk that's too

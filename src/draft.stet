@@ -5,12 +5,15 @@ import file_details
 import io
 import system { FileId }
 import ./layout
+import ./permissions
 import ./proofs/tiling { in_range }
 
 pub type Draft { file: FileId, path: Path }
 
 pub data NotAPyramid { name: Text }
 pub data TakenByLink { name: Text }
+
+const options = SaveOptions { mode: 0o666 }
 
 // Saves what `fill` writes, as `io.save` would, unless that would replace a file that's neither
 // empty nor a pyramid. If anything fails, the earlier output stays.
@@ -29,7 +32,7 @@ pub fn save<T: Owned, E>(path: Path, fill: fn(Draft) -> T fails E | io.Error) ->
   {
     // A link that wasn't followed, such as /dev/stdout, is for the library to refuse.
     check_replaceable(folder, name, path) catch TakenByLink(_) {}
-    file_changes.with_uncommitted_file_in(folder, name, SaveOptions { mode: 0o666 }, pending => {
+    file_changes.with_uncommitted_file_in(folder, name, options, pending => {
       is_filling = true
       result = fill(Draft { file: pending.file, path })
       is_filling = false
@@ -42,8 +45,8 @@ pub fn save<T: Owned, E>(path: Path, fill: fn(Draft) -> T fails E | io.Error) ->
   }
 }
 
-// Another file may have taken the name during the build. A sync can take seconds, so it comes
-// before the last look, and leaves the one in `commit` nothing to do.
+// The output may have changed during the build. A sync can take seconds, so it comes before the
+// last look, and leaves the one in `commit` nothing to do.
 fn put_in_place(pending: PendingFile, folder: io.Folder, name: Str, path: Path) {
   // The rename would replace anything, so the last look has to have found nothing of the user's.
   claim before PendingFile.commit(_) {
@@ -51,15 +54,27 @@ fn put_in_place(pending: PendingFile, folder: io.Folder, name: Str, path: Path) 
       and (found is none or (found?.kind == :file and last layout.is_replaceable returned true))
   }
 
-  match Disk.sync_yielding(pending.file, whole: true) {
-    :done => {}
-    :failed(reason) => fail io.error(path, reason)
-    :canceled => fail io.error(path, :canceled)
-    :timed_out | :malformed => fail io.error(path, :other)
-  }
+  loop {
+    match Disk.sync_yielding(pending.file, whole: true) {
+      :done => {}
+      :failed(reason) => fail io.error(path, reason)
+      :canceled => fail io.error(path, :canceled)
+      :timed_out | :malformed => fail io.error(path, :other)
+    }
 
-  check_replaceable(folder, name, path)
-  pending.commit()
+    check_replaceable(folder, name, path)
+    if not update_permissions(pending, folder, name, path) { return pending.commit() }
+  }
+}
+
+// Gives a draft the permissions of one that's begun now, and returns whether they had changed. That
+// second draft stays empty. It's refused if a build that started now would be.
+fn update_permissions(pending: PendingFile, folder: io.Folder, name: Str, path: Path) -> Bool {
+  file_changes.with_uncommitted_file_in(folder, name, options, fresh => {
+    permissions.adopt(from: fresh.file, to: pending.file) catch reason {
+      fail io.error(path, reason)
+    }
+  })
 }
 
 fn check_replaceable(folder: io.Folder, name: Str, path: Path) {

@@ -78,6 +78,39 @@ test "a pyramid that's made private during its rebuild stays private" {
   expect file_details.metadata("out", follow: false)?.mode == 0o600
 }
 
+test "a pyramid that's made read-only during its rebuild is kept" {
+  make(:pyramid, "out")
+  expect save("out", _ => file_details.chmod("out", 0o444)) fails io.Error {
+    path: "out",
+    reason: :denied,
+    ..,
+  }
+
+  expect Fs.files.keys() == ["out"] and Fs.files["out"] == "NDP1, mine".bytes
+}
+
+test "a pyramid is kept if its changed permissions can't be passed on" {
+  make(:pyramid, "out")
+  expect save("out", _ => {
+    file_details.chmod("out", 0o600)
+    FileControl.chmod_in.answer_next(each(:failed(:denied), :done))  // Some disks only pretend.
+  }) fails io.Error { path: "out", reason: :denied, .. }
+
+  expect Fs.files.keys() == ["out"] and Fs.files["out"] == "NDP1, mine".bytes
+}
+
+test "changed permissions are on the disk by the time that the new pyramid has its name" {
+  make(:pyramid, "out")
+  _ = is_saved("out", () => {
+    file_details.chmod("out", 0o600)
+    io.sync("out")
+    Disk.power_loss_after = each(0..12)
+  })
+
+  Disk.restart(each(0..10))
+  expect file_details.metadata("out", follow: false)?.mode == 0o600
+}
+
 type Person = Int where 0 <= it <= 2
 type Mode = Int where 0 <= it <= 0o7777
 type Change = mode(Mode) | owner(Person) | group(Person) | removed | remade(is_empty: Bool)

@@ -3,12 +3,14 @@
 import os
 import signal
 import socket
+import struct
 import subprocess
 import time
 
 from model import write_raster
 
 EARLIER = "NDP1, earlier"
+ACL = "system.posix_acl_access"
 
 
 def suspended_build():
@@ -54,6 +56,33 @@ def check_newcomer(make, exit_code, message):
     os.remove("work/moved")
 
 
+def permissions(path):
+    found = os.stat(path)
+    return found.st_mode, found.st_uid, found.st_gid, ACL in os.listxattr(path) and os.getxattr(path, ACL)
+
+
+def share_with_one_user(path):
+    """Lets user 7 read it, and not its group, though its mode then looks like 640."""
+    entries = [(1, 6, -1), (2, 4, 7), (4, 0, -1), (16, 4, -1), (32, 0, -1)]
+    os.setxattr(path, ACL, struct.pack("<I", 2) + b"".join(struct.pack("<HHi", *entry) for entry in entries))
+
+
+def check_permissions(*changes):
+    """Makes each change in turn during a rebuild, which has to keep it."""
+    write("work/o", EARLIER)
+    for change in changes:
+        build = suspended_build()
+        try:
+            change("work/o")
+        except OSError as error:
+            print("skipped a change that this user or disk can't make:", error)
+        wanted, earlier = permissions("work/o"), os.stat("work/o")
+        assert finish(build) == (0, "")
+        assert permissions("work/o") == wanted and os.stat("work/o").st_ino != earlier.st_ino
+        assert os.listdir("work") == ["o"]
+    os.remove("work/o")
+
+
 # A narrow raster is slow to pool for its size, so there's time to suspend it. Zeros take no space.
 write_raster("raster", [[(0.0, 1)] * 31], [0] * 4_000_000)
 os.mkdir("work")
@@ -62,5 +91,8 @@ for target in ["moved", "missing", "."]:
     check_newcomer(lambda path: os.symlink(target, path), 2, " became a link")
 for make in [os.mkfifo, socket.socket(socket.AF_UNIX).bind]:
     check_newcomer(make, 1, ": it's a pipe, a socket or a device")
+
+check_permissions(lambda path: os.chmod(path, 0o600), lambda path: os.chown(path, 5, 6))
+check_permissions(share_with_one_user, lambda path: os.removexattr(path, ACL))
 
 os.remove("raster")
