@@ -321,6 +321,33 @@ test "a build that's asked to stop at any moment leaves no file but a whole outp
   })
 }
 
+// Starts a build of `land`, and suspends it once it has a draft.
+fn suspended_build(output: Str) -> scenarios.HostProcess {
+  build = start_command("build land {output}")
+  wait(1ms)
+  build.signal(:stop)
+  build
+}
+
+test "the hidden file of a build that was killed beside others is removed" with scenarios {
+  count = each(2, 3)
+  (victim, is_killed_first) = (each(0..count), each(true, false))
+  with_tool(() => {
+    builds = List.filled_by(count, _ => suspended_build("out"))
+    expect file_names().size == 3 + count
+    if is_killed_first { builds[victim].signal(:kill) }
+    for index in 0..count {
+      if index == victim { continue }
+      builds[index].signal(:cont)
+      expect builds[index].wait_for_exit(1s) == 0
+    }
+
+    if not is_killed_first { builds[victim].signal(:kill) }
+    expect run_command("build land out").exit_code == 0
+    expect file_names() == ["land", "out", "sea"]
+  })
+}
+
 test "a disk that's one byte too full is refused, and one that has just enough isn't"
     with scenarios {
   with_tool(() => {
