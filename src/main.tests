@@ -348,6 +348,74 @@ test "the hidden file of a build that was killed beside others is removed" with 
   })
 }
 
+fn hidden_names() -> List<Text> { file_names().filter(name => name.ends_with("~")) }
+
+type Step = start(extra: u8) | kill(which: u8) | finish(which: u8)
+type Steps = List<Step> where it.size <= 12
+
+test "after any build succeeds, the hidden files are just those of the builds that still run" (
+  steps: Steps,
+) with scenarios {
+  with_tool(() => {
+    var running = List<scenarios.HostProcess>()
+    for step in [Step.start(3)] + steps {
+      match step {
+        :start(extra) => for _ in 0..=extra % 4 { running.push(suspended_build("out")) }
+        :kill(which) => if running.size > 0 { running.remove(which % running.size).signal(:kill) }
+        :finish(which) => if running.size > 0 {
+          build = running.remove(which % running.size)
+          build.signal(:cont)
+          expect build.wait_for_exit(1s) == 0 and hidden_names().size == running.size
+        }
+      }
+    }
+
+    for build in running { build.signal(:kill) }
+    expect run_command("build sea out").exit_code == 0 and hidden_names() == []
+  })
+}
+
+test "hidden files are removed whatever the output is called" with scenarios {
+  long = "a".repeat(each(219, 220, 221, 222, 223))
+  output = each<Text>("Sea.NDP", ".sea", "Île", "maps/sea", long, "{long}😀😀")
+  with_tool(() => {
+    write_file("maps/notes", "mine")
+    for build in List.filled_by(4, _ => suspended_build(output)) { build.signal(:kill) }
+    expect hidden_names().size == 4
+    expect run_command("build sea {output}").exit_code == 0 and hidden_names() == []
+  })
+}
+
+test "a file of mine stays, however like a hidden file's its name is" with scenarios {
+  pyramid = sample_grid(5, 3).pyramid_file()
+  with_tool(() => {
+    builds = List.filled_by(4, _ => suspended_build("out"))
+    taken = hidden_names()
+    for build in builds { build.signal(:kill) }
+    for name in taken { scenarios.remove_file(name) }
+
+    name = each(taken)
+    (mine, contents) = each<(Text, List<u8>)>(
+      (".out.backup~", pyramid),
+      ("{name}.bak", pyramid),
+      (name.replace("-", "-0").replace("f.", "f-1."), pyramid),
+      (name, copy "notes".bytes),
+      (name, sample_grid(5, 3).raster_file()),
+    )
+    write_file(mine, contents)
+    expect run_command("build sea out").exit_code == 0
+    expect read_file_bytes(mine) == contents
+
+    // It may also come during a build, unless that build's own draft has the name.
+    scenarios.remove_file(mine)
+    build = suspended_build("out")
+    if read_file_bytes(mine) is not none { return build.signal(:kill) }
+    write_file(mine, contents)
+    build.signal(:cont)
+    expect build.wait_for_exit(1s) == 0 and read_file_bytes(mine) == contents
+  })
+}
+
 test "a disk that's one byte too full is refused, and one that has just enough isn't"
     with scenarios {
   with_tool(() => {
