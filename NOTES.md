@@ -1,10 +1,12 @@
 # Notes
 
 ## Open questions
-- What should `--nodata` do when a cell really has that value? 0 and -32768 are both half floats, so a
-  shore at sea level would go blank under `--nodata 0`. The ticket doesn't say, and rule 10 forbids
-  both printing such a reading and altering it. So that export is refused, as "Other rules" says.
-  Printing it anyway would need rule 10 to be relaxed. No mean can be -9999.
+- May the program list the output's folder? That would take `may read anything` in package.stet, which
+  now allows only the raster and the output. So a build finds hidden files by trying their numbered
+  names, and stops after 257 in a row are free. It can miss one whose build began while more than 256
+  others to the same name were running.
+- Is a file mine if it has exactly a hidden file's name, hash and all, and is empty or begins with zeros
+  or `NDP1`? Nothing tells it from a killed build's, so it's removed. Any other file stays.
 
 ## Rules that must always hold
 1. A parent is a hole (NaN) exactly when all of its children are holes.
@@ -24,6 +26,7 @@
     output is lost never exits with 0.
 14. An export has one nodata value, which is the one in its header.
 15. Without `--nodata`, every export is byte for byte as it was before that option.
+16. Clearing up never removes a running build's hidden file, or any file that I made.
 
 ## Other rules
 - Any NaN in the input is a hole, whatever its sign and payload. A hole is written as 0x7e00.
@@ -41,8 +44,9 @@
   before any infinite cell is found. On a file system that can't set space aside, the build fails when
   the disk fills.
 - Ctrl-C, SIGTERM or SIGHUP stops a build, which removes what it had written and ends by that signal.
-  A crash, or any other signal, can leave a hidden file as large as the pyramid beside it. The next
-  build to that name removes it.
+  A second Ctrl-C doesn't wait for that. It, a crash or any other signal can leave a hidden file.
+- A build may remove hidden files even if it then fails. If a disk error stops it from removing one, it
+  fails with 1.
 - An export takes a negative level for one that the pyramid lacks, and a negative column or row for a
   window that isn't inside the raster. A whole number that doesn't fit in 64 bits is malformed.
 - An export's option that's given twice is malformed.

@@ -24,6 +24,11 @@ A rebuilt pyramid keeps the earlier one's mode, group and access control list, a
 builds it. They're taken at that last look, so a change during the build counts as if it had come just
 before. If they can't be kept, or the earlier pyramid may not be written, the build exits with 1.
 
+A pyramid is written to a hidden file beside it, such as `.sea.ndp.HASH.saving~`, which stays if the
+build is killed. A build that succeeds has removed those of the builds to the same name that had ended
+by its last look, unless it isn't allowed to. NOTES.md has two limits of that. Builds to one name may
+overlap, and the last to finish wins.
+
 An infinity is no reading, and only NaN marks a hole. A build refuses a raster that has an infinite
 cell as a bad one, and names the first in the file's order by its column and row, which count from 0.
 An estimate refuses no infinity. A build that's refused keeps any earlier pyramid, and leaves no new
@@ -218,6 +223,8 @@ panics before it saves anything if not. That a job runs the band with its number
   socket or a folder that comes during the build.
 - The new pyramid's mode, owner and group, for drawn changes during a build. Access control lists are
   tried on a real disk.
+- Which hidden files are removed, for drawn orders of builds that start, finish and are killed, and for
+  builds that clear up at once. Files with similar names stay.
 - A kill, a power cut or a failing disk leaves the old output or the new one, and a build whose output
   is its own raster is refused. Ctrl-C, SIGTERM and SIGHUP leave no other file behind.
 - A build fails if its raster's size or modification time changes while it's read. A disk that's too

@@ -10,8 +10,9 @@ import ./slowing_clock { SlowingClock }
 
 with Fs, Disk, FileInfo, FileControl = FakeDisk.new()
 
+// A thorough search for leftovers would take most of a simulation's faults.
 fn build_with(cuts: Cuts) {
-  draft.save("pyramid", out => {
+  draft.save("pyramid", :quick, out => {
     _ = raster_file.with_open("raster", source => write_pyramid(source, out, cuts))
   })
 }

@@ -5,6 +5,7 @@ import file_details
 import io
 import system { FileId }
 import ./layout
+import ./leftovers { Search }
 import ./permissions
 import ./proofs/tiling { in_range }
 
@@ -16,8 +17,13 @@ pub data TakenByLink { name: Text }
 const options = SaveOptions { mode: 0o666 }
 
 // Saves what `fill` writes, as `io.save` would, unless that would replace a file that's neither
-// empty nor a pyramid. If anything fails, the earlier output stays.
-pub fn save<T: Owned, E>(path: Path, fill: fn(Draft) -> T fails E | io.Error) -> T {
+// empty nor a pyramid. If anything fails, the earlier output stays. `search` is the last one for
+// leftovers, which a simulation shortens.
+pub fn save<T: Owned, E>(
+  path: Path,
+  search: Search = :thorough,
+  fill: fn(Draft) -> T fails E | io.Error,
+) -> T {
   if file_name(path) is none { fail io.error(path, :invalid) }
 
   // Whoever runs the tool names this path in full, so a link there is theirs to follow.
@@ -31,12 +37,14 @@ pub fn save<T: Owned, E>(path: Path, fill: fn(Draft) -> T fails E | io.Error) ->
   var is_filling = false
   {
     // A link that wasn't followed, such as /dev/stdout, is for the library to refuse.
-    check_replaceable(folder, name, path) catch TakenByLink(_) {}
+    is_link = folder.stat(name)?.kind == :link
+    _spared = leftovers.clear(folder, name, :quick)  // This build may need their space.
+    if not is_link { check_replaceable(folder, name, path) }
     file_changes.with_uncommitted_file_in(folder, name, options, pending => {
       is_filling = true
       result = fill(Draft { file: pending.file, path })
       is_filling = false
-      put_in_place(pending, folder, name, path)
+      put_in_place(pending, folder, name, path, search)
       result
     })
   } catch io.Error(problem) {
@@ -47,7 +55,7 @@ pub fn save<T: Owned, E>(path: Path, fill: fn(Draft) -> T fails E | io.Error) ->
 
 // The output may have changed during the build. A sync can take seconds, so it comes before the
 // last look, and leaves the one in `commit` nothing to do.
-fn put_in_place(pending: PendingFile, folder: io.Folder, name: Str, path: Path) {
+fn put_in_place(pending: PendingFile, folder: io.Folder, name: Str, path: Path, search: Search) {
   // The rename would replace anything, so the last look has to have found nothing of the user's.
   claim before PendingFile.commit(_) {
     last io.Folder.stat(folder, name) returned found
@@ -62,6 +70,7 @@ fn put_in_place(pending: PendingFile, folder: io.Folder, name: Str, path: Path) 
       :timed_out | :malformed => fail io.error(path, :other)
     }
 
+    _spared = leftovers.clear(folder, name, search)
     check_replaceable(folder, name, path)
     if not update_permissions(pending, folder, name, path) { return pending.commit() }
   }

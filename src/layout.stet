@@ -6,7 +6,7 @@ import ./shape { Shape, Side }
 pub const header_size = 12
 
 const raster_magic = "NDR1"
-const pyramid_magic = "NDP1"
+pub const pyramid_magic = "NDP1"
 
 // Counts are at most 4^3 up to this level, so they're stored in one byte. The levels above it have
 // 1/64 of the pyramid's cells, so eight bytes there cost little, and never overflow.

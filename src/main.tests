@@ -375,6 +375,24 @@ test "after any build succeeds, the hidden files are just those of the builds th
   })
 }
 
+test "a build can use the space that a killed one had taken" with scenarios {
+  with_tool(() => {
+    (first, second) = (suspended_build("out"), suspended_build("out"))
+    first.signal(:cont)
+    expect first.wait_for_exit(1s) == 0
+    second.signal(:kill)
+    main_host().edit_disk(disk => { disk.free_bytes = 0 })
+    expect run_command("build land out").exit_code == 0
+  })
+}
+
+test "two builds that clear up at once don't take each other's drafts" with scenarios {
+  with_tool(() => {
+    for build in List.filled_by(3, _ => suspended_build("out")) { build.signal(:kill) }
+    check_concurrent("build sea out", "build land out")
+  })
+}
+
 test "hidden files are removed whatever the output is called" with scenarios {
   long = "a".repeat(each(219, 220, 221, 222, 223))
   output = each<Text>("Sea.NDP", ".sea", "Île", "maps/sea", long, "{long}😀😀")

@@ -1,5 +1,6 @@
 #!/usr/bin/env python3
-# Suspends builds on a real disk, changes what's at their output, and checks what they then do.
+# Suspends builds on a real disk, kills them or changes their output, and checks what's left.
+import atexit
 import os
 import signal
 import socket
@@ -28,6 +29,7 @@ def suspended_build():
         time.sleep(0.001)
 
     build.send_signal(signal.SIGSTOP)
+    atexit.register(build.kill)
     return build
 
 
@@ -83,6 +85,29 @@ def check_permissions(*changes):
     os.remove("work/o")
 
 
+def check_leftovers():
+    """Kills some of five builds while the first still runs, and the last once it's alone."""
+    first, second, third, fourth, last = [suspended_build() for _ in range(5)]
+    for build in [second, fourth]:
+        build.kill()
+        build.communicate()
+    assert finish(third) == (0, "") and len(os.listdir("work")) == 3
+    assert finish(first) == (0, "") and len(os.listdir("work")) == 2
+    last.kill()
+    last.communicate()
+    assert finish(suspended_build()) == (0, "") and os.listdir("work") == ["o"]
+
+
+def check_crowd():
+    """Builds that clear up at the same time mustn't take each other's drafts."""
+    write_raster("small", [[(1.0, 1)] * 9], [0] * 9)
+    for _ in range(5):
+        command = [os.environ["PROGRAM"], "build", "small", "work/o"]
+        builds = [subprocess.Popen(command, stdout=subprocess.DEVNULL) for _ in range(20)]
+        assert [build.wait() for build in builds] == [0] * 20
+        assert os.listdir("work") == ["o"]
+
+
 # A narrow raster is slow to pool for its size, so there's time to suspend it. Zeros take no space.
 write_raster("raster", [[(0.0, 1)] * 31], [0] * 4_000_000)
 os.mkdir("work")
@@ -95,4 +120,8 @@ for make in [os.mkfifo, socket.socket(socket.AF_UNIX).bind]:
 check_permissions(lambda path: os.chmod(path, 0o600), lambda path: os.chown(path, 5, 6))
 check_permissions(share_with_one_user, lambda path: os.removexattr(path, ACL))
 
+check_leftovers()
+check_crowd()
+
+os.remove("work/o")
 os.remove("raster")
