@@ -9,6 +9,7 @@ import math
 import os
 import random
 import resource
+import signal
 import statistics
 import subprocess
 import sys
@@ -74,6 +75,30 @@ def check(width, height, reading=temperature, empty_rows=0):
     sys.exit(f"{width} x {height}: {found}\nbuilt: {built}\nprocessor: {processor}\nestimated: {estimated}")
 
 
+def totals_if_held_up(*arguments):
+    """Keeps the program suspended for most of the time. Returns its total, and its processor time."""
+    before = resource.getrusage(resource.RUSAGE_CHILDREN)
+    program = subprocess.Popen([os.environ["PROGRAM"], *arguments], stdout=subprocess.PIPE, text=True)
+    while program.poll() is None:
+        program.send_signal(signal.SIGSTOP)
+        time.sleep(0.009)
+        program.send_signal(signal.SIGCONT)
+        time.sleep(0.001)
+
+    after = resource.getrusage(resource.RUSAGE_CHILDREN)
+    total = sum(float(line.split()[3]) for line in program.stdout.read().splitlines()[1:-1])
+    return total, 1000 * (after.ru_utime + after.ru_stime - before.ru_utime - before.ru_stime)
+
+
+def check_held_up():
+    write_raster("raster", [[(0.0, 1)] * 31], [0] * 2_000_000)
+    built, processor = totals_if_held_up("build", "raster", "pyramid")
+    assert 0 < built <= processor, f"a build reported {built} ms, and used {processor}"
+    estimated, _ = totals_if_held_up("estimate", "raster")
+    assert are_near(estimated, built), f"an estimate was {estimated} ms, and a build {built}"
+
+
+check_held_up()
 check(12_001, 10_001)
 check(1, 3_000_001)
 
