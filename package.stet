@@ -4,3 +4,6 @@ stet 55 sha384:26ddffcae810c9e652173bd82c143449b901fbec22662ef3d37be99e9c436ea6b
 limits src/main.stet
   may read $1
   may edit $2
+
+  // The clock runs on while a core waits, so it's only for a whole build's time and the pace of syncs.
+  only src/main, src/crew may use Clock.monotonic

@@ -1,4 +1,5 @@
 // These tests run the real main on a simulated machine.
+import clock
 import codec
 import file_details
 import server/scenarios {
@@ -79,6 +80,18 @@ test "each time is printed beside its own level" with scenarios {
       "    6          1          1      12.000 ms",
       "built in 91.000 ms, with reading and writing",
     ]
+  })
+}
+
+fn held_up_main() -> u8 {
+  with Clock, FineClock = clock.FakeClock { step: 1000 } { main() }
+}
+
+test "however much time passes on the clock, none is core time unless a core spends it"
+    with scenarios {
+  (command, land) = (each("build land out", "estimate land"), sample_grid(20, 35).raster_file())
+  scenarios.run(held_up_main, autostart: false, files: [("land", land)], () => {
+    expect run_command(command).stdout.starts_with(land_table)
   })
 }
 
