@@ -9,7 +9,8 @@ lie beneath each. Those coverage counts are written alongside each level.
     pyramid export PYRAMID OPTIONS  print a level for a GIS, as an Esri ASCII grid
 
 It exits with 1 for a bad raster or pyramid, or a file that can't be read or written, and with 2 for a
-bad command line. A level's "core time" is spent pooling it, added up over all the cores.
+bad command line. A level's "core time" is what the cores really spent pooling it, added up. It leaves
+out any time for which they were suspended or waiting, which "built in" includes.
 
 A build replaces an existing file only if that's empty or begins with `NDP1`, whatever its name. Any
 other file is left as it was, and the build exits with 2 before it looks at the raster. It looks at
@@ -232,7 +233,8 @@ panics before it saves anything if not. That a job runs the band with its number
 - What a build keeps of its finished bands takes at most 2 of each core's 15 bytes for each column.
   The rest of that figure was measured by hand.
 - Each level's time is added up over its strips and bands, and printed beside that level. On real
-  cores, the total is within a factor of 3 of the processor time that's used.
+  cores, the total is within a factor of 3 of the processor time that's used. Time spent suspended adds
+  nothing to a build's or an estimate's.
 - An estimate of the total and of levels 1 to 4 is within a factor of 3 of a build's, on three rasters.
   It times up to 16 patches from all over the raster, so it can be further out if they aren't typical:
   readings that span many powers of ten take about five times as long as others. It tends to be low

@@ -1,14 +1,15 @@
-import clock { FakeClock }
 import io
 import sim
 import system { FakeDisk }
 import tasks
+import ./core_clock { CoreClock }
 import ./draft
 import ./model { Grid, Sample, earlier_output }
 import ./raster_file
 import ./slowing_clock { SlowingClock }
 
 with Fs, Disk, FileInfo, FileControl = FakeDisk.new()
+with CoreClock = SlowingClock()
 
 // A thorough search for leftovers would take most of a simulation's faults.
 fn build_with(cuts: Cuts) {
@@ -220,14 +221,14 @@ fn times_of(width: model.SmallSide, height: model.SmallSide, cuts: Cuts) -> List
 }
 
 // Each reading is a millisecond after the last, and a strip of two rows is pooled a row at a time.
-test "a level's time adds up over its strips and bands" with Clock = FakeClock { step: 1 } {
+test "a level's time adds up over its strips and bands" with CoreClock = SlowingClock.steady(1ms) {
   expect times_of(3, 40, Cuts { band_levels: 6, strip_pairs: 1, block_size: 32 })
     == [20, 10, 5, 3, 2, 1]
   expect times_of(3, 40, Cuts { band_levels: 4, strip_pairs: 1, block_size: 32 })
     == [20, 10, 5, 3, 1, 1]
 }
 
-test "the levels above the bands have their own times" with Clock = SlowingClock() {
+test "the levels above the bands have their own times" {
   expect times_of(60, 8, Cuts { band_levels: 3, strip_pairs: 4, block_size: 32 })
     == [1, 3, 5, 7, 9, 11]
 }

@@ -4,6 +4,7 @@
 // there. So only a few rows of each are ever in memory, and they stay in the core's cache.
 part proofs/stages
 
+import ./core_clock
 import ./draft { Draft, times_written }
 import ./layout { Place }
 import ./level { Level }
@@ -207,7 +208,7 @@ fn Stage.add_parents_of(edit self, children: Level) {
   claim @rows_filled == old @rows_filled + (children.shape.height + 1) / 2
 
   spec waiting = @buffer[@taken..@filled]
-  start = Clock.monotonic()
+  start = core_clock.now()
   size = children.shape.halved().height * @place.row_size()
 
   // At most a block and an odd row are ever left over, and a list that doubled would waste memory.
@@ -217,7 +218,7 @@ fn Stage.add_parents_of(edit self, children: Level) {
   children.halve(layout.counts_of(@place.number), edit @buffer[@filled..end])
   proof counts.parents_are_added(children, waiting, @buffer[@filled..end], @place.number)
   (@filled, @rows_filled) = (end, proof_only(@rows_filled + children.shape.halved().height))
-  @time += Clock.monotonic() - start
+  @time += core_clock.now() - start
 }
 
 // Writes the blocks that the next level is done with, and moves the rest to the front.

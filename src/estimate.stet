@@ -1,5 +1,6 @@
 // Predicts the time that a build will spend on each level, by timing a sample of the raster.
 import extra/timing
+import ./core_clock { CoreTimeOnly }
 import ./layout
 import ./level { Level }
 import ./proofs/counts { can_halve }
@@ -25,7 +26,8 @@ type Sample { number: Size, shape: Shape, bytes: List<u8> }
   claim can_halve(Level { shape: @shape, kind: layout.counts_of(@number), bytes: @bytes }, @number)
 
 pub fn level_times(source: RasterFile) -> List<LevelTime> {
-  scaled(source.shape.coarser(), nanos_per_parent(read_sample(source)))
+  sample = read_sample(source)
+  with FineClock = CoreTimeOnly {} { scaled(source.shape.coarser(), nanos_per_parent(sample)) }
 }
 
 fn read_sample(source: RasterFile) -> Sample {

@@ -7,6 +7,7 @@ import server/scenarios {
   main_host, start_command, wait, write_file,
 }
 import unix
+import ./core_clock { CoreClock }
 import ./model { Grid, Sample, earlier_output }
 import ./slowing_clock { SlowingClock }
 
@@ -64,7 +65,7 @@ test "a build reports each level's time" with scenarios {
 }
 
 fn slowing_main() -> u8 {
-  with Clock = SlowingClock() { main() }
+  with CoreClock = SlowingClock() { main() }
 }
 
 test "each time is printed beside its own level" with scenarios {
@@ -72,13 +73,13 @@ test "each time is printed beside its own level" with scenarios {
   scenarios.run(slowing_main, autostart: false, files: [("land", land)], () => {
     expect run_command("build land out").stdout.lines() == [
       "level      width     height      core time",
-      "    1         10         18       2.000 ms",
-      "    2          5          9       4.000 ms",
-      "    3          3          5       6.000 ms",
-      "    4          2          3       8.000 ms",
-      "    5          1          2      10.000 ms",
-      "    6          1          1      12.000 ms",
-      "built in 91.000 ms, with reading and writing",
+      "    1         10         18       1.000 ms",
+      "    2          5          9       3.000 ms",
+      "    3          3          5       5.000 ms",
+      "    4          2          3       7.000 ms",
+      "    5          1          2       9.000 ms",
+      "    6          1          1      11.000 ms",
+      "built in 18.000 ms, with reading and writing",
     ]
   })
 }
@@ -129,6 +130,21 @@ test "a bad input is refused, and the earlier output stays" with scenarios {
   })
 }
 
+// An estimate takes seconds to give up on a core whose time stands still, as the simulated one's
+// does. It never finishes if the steps are even, since it takes those for the clock's resolution.
+shared type JerkyCore { readings: Int = 0 }
+
+JerkyCore is CoreClock {
+  fn nanos(edit self) -> Int {
+    @readings += 1
+    @readings + @readings / 3 * 1_000_000_000
+  }
+}
+
+fn jerky_main() -> u8 {
+  with CoreClock = JerkyCore {} { main() }
+}
+
 test "a raster that has an infinite cell is refused, and the first is named" with scenarios {
   (up, down, nan, twenty) = (u16(0x7c00), u16(0xfc00), u16(0x7e00), u16(0x4d00))
   (width, cells, column, row) = each<(Int, List<u16>, Int, Int)>(
@@ -141,13 +157,17 @@ test "a raster that has an infinite cell is refused, and the first is named" wit
     (1, [down], 0, 0),
   )
   output = each("out", "empty", "new")
+  raster = Grid { width, height: cells.size / width, cells }.raster_file()
   with_tool(() => {
-    write_file("in", Grid { width, height: cells.size / width, cells }.raster_file())
+    write_file("in", raster)
     write_file("empty", "")
     names = file_names()
     expect run_command("build in {output}") == infinite_at(column, row)
     expect read_file("out") == earlier_output and read_file("empty") == ""
     expect file_names() == names
+  })
+
+  scenarios.run(jerky_main, autostart: false, files: [("in", raster)], () => {
     expect run_command("estimate in").exit_code == 0
   })
 }
