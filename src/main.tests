@@ -672,6 +672,34 @@ test "a malformed option is refused before the file is looked at" with scenarios
   })
 }
 
+// The pyramid of a 3 x 3 raster that has four 10s and a 40.
+fn small_pyramid() -> List<u8> {
+  (ten, forty, nan) = (u16(0x4900), u16(0x5100), u16(0x7e00))
+  Grid {
+    width: 3,
+    height: 3,
+    cells: [ten, ten, forty, ten, ten, nan, nan, nan, nan],
+  }.pyramid_file()
+}
+
+fn given_twice(option: Str) -> CommandResult { refusal(2, "{option} was given twice (see --help)") }
+
+test "--counts is refused if it's given twice, but a file may have that name" with scenarios {
+  with_tool(() => {
+    for name in ["sea.ndp", "--counts"] { write_file(name, small_pyramid()) }
+    write_file("notes.txt", "not a pyramid\n")
+    arguments = each(
+      "sea.ndp --level 1 --counts --counts",
+      "--counts sea.ndp --fit 1 --nodata 0 --counts",
+      "notes.txt --counts --level 1 --counts",
+    )
+    expect run_command("export {arguments}") == given_twice("--counts")
+    expect run_command("export --counts --level 1 -- --counts") == printed(
+      "ncols 2\nnrows 2\nxllcorner 0\nyllcorner -4\ncellsize 2\nNODATA_value -99999\n4 1\n0 0"
+    )
+  })
+}
+
 test "a window is fitted, and placed on the map" with scenarios {
   expect_export(
     "sea.ndp --fit 2 --window 3 1 4 4 --place -180 90.0 0.004166666666666667",
