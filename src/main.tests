@@ -700,6 +700,20 @@ test "--counts is refused if it's given twice, but a file may have that name" wi
   })
 }
 
+test "every option that a command's help lists is refused if it's given twice" with scenarios {
+  (command, operands) = each(("build", "a b"), ("estimate", "a"), ("export", "a"))
+  with_tool(() => {
+    for line in run_command("{command} --help").stdout.lines() {
+      if not line.starts_with("  --") { continue }
+
+      // A line has the option and a word for each of its values, and then a wide space.
+      words = line.trim().cut_text("  ").0.words().list()
+      once = "{words[0]}{" 1".repeat(words.size - 1)}"
+      expect run_command("{command} {once} {operands} {once}") == given_twice(words[0])
+    }
+  })
+}
+
 test "a window is fitted, and placed on the map" with scenarios {
   expect_export(
     "sea.ndp --fit 2 --window 3 1 4 4 --place -180 90.0 0.004166666666666667",
