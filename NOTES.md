@@ -49,7 +49,6 @@
   fails with 1.
 - An export takes a negative level for one that the pyramid lacks, and a negative column or row for a
   window that isn't inside the raster. A whole number that doesn't fit in 64 bits is malformed.
-- An export's option that's given twice is malformed.
 - An export is refused with 2 if a cell that has readings, and isn't hidden, would print its mean or
   count as the nodata value. The first in the file's order is named, unless any exported cell is
   damaged. A hole's count of 0 is no reading, so `--counts --nodata 0` is always allowed.

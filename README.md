@@ -100,7 +100,7 @@ with no exponent, needless zero or minus on zero. A hole, which is any NaN, is t
   and in each hidden cell. The default is -99999. It's printed as other numbers are, so `-0` is 0.
 
 The first of these refusals that applies wins, and prints nothing on standard output.
-1. A malformed option, an empty window, or both or neither of `--level` and `--fit`: exit 2.
+1. A malformed or repeated option, an empty window, or both or neither of `--level` and `--fit`: exit 2.
 2. A file that can't be read, or whose size or any header isn't that of a pyramid: exit 1.
 3. A level that the pyramid lacks: exit 2. That of a 1 x 1 raster has none.
 4. A window that isn't wholly inside the raster: exit 2.

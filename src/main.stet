@@ -79,9 +79,20 @@ fn run(command: Command) -> u8 {
   0
 }
 
-fn main() -> u8 {
+fn read_command() -> Command {
+  // `reject_repeats` passes over flags, and the help would say that a List of them can be repeated.
+  words = Env.args().map(word => "{word}")
+  options = words[..words.find("--") else words.size]
+  if options.first() == "export" and options.count(word => word == "--counts") > 1 {
+    fail cli.invalid("pyramid", "--counts was given twice")
+  }
+
   // An option's last value would hide a malformed one before it.
-  command = cli.read<Command>("pyramid", reject_repeats: true) catch e { return cli.report(e) }
+  cli.read<Command>("pyramid", reject_repeats: true)
+}
+
+fn main() -> u8 {
+  command = read_command() catch e { return cli.report(e) }
 
   // An export has nothing to clean up, so a signal may end it at once.
   if command is :export(_, _) { return run(command) }

@@ -426,6 +426,21 @@ test "two builds that clear up at once don't take each other's drafts" with scen
   })
 }
 
+test "a refused build keeps the earlier pyramid, and a backup beside it" with scenarios {
+  (twenty, up) = (u16(0x4d00), u16(0x7c00))
+  with_tool(() => {
+    write_file(
+      "bad.ndr",
+      Grid { width: 2, height: 2, cells: [twenty, twenty, up, twenty] }.raster_file(),
+    )
+    for name in ["sea.ndp", ".sea.ndp.backup~"] { write_file("maps/{name}", small_pyramid()) }
+    expect run_command("build bad.ndr maps/sea.ndp") == infinite_at(0, 1)
+    header = "ncols 1\nnrows 1\nxllcorner 0\nyllcorner -4\ncellsize 4\nNODATA_value -99999"
+    expect run_command("export maps/.sea.ndp.backup~ --level 2") == printed("{header}\n16")
+    expect run_command("export maps/sea.ndp --fit 1 --counts") == printed("{header}\n5")
+  })
+}
+
 test "hidden files are removed whatever the output is called" with scenarios {
   long = "a".repeat(each(219, 220, 221, 222, 223))
   output = each<Text>("Sea.NDP", ".sea", "Île", "maps/sea", long, "{long}😀😀")
