@@ -227,7 +227,7 @@ panics before it saves anything if not. That a job runs the band with its number
 - Which hidden files are removed, for drawn orders of builds that start, finish and are killed, and for
   builds that clear up at once. Files with similar names stay.
 - A kill, a power cut or a failing disk leaves the old output or the new one, and a build whose output
-  is its own raster is refused. Ctrl-C, SIGTERM and SIGHUP leave no other file behind.
+  is its own raster is refused. One Ctrl-C, SIGTERM or SIGHUP leaves no other file behind.
 - A build fails if its raster's size or modification time changes while it's read. A disk that's too
   full fails it before any cell is read. Both are tried on a simulated disk.
 - What a build keeps of its finished bands takes at most 2 of each core's 15 bytes for each column.
