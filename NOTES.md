@@ -46,7 +46,7 @@
 - Ctrl-C, SIGTERM or SIGHUP stops a build, which removes what it had written and ends by that signal.
   A second Ctrl-C doesn't wait for that. It, a crash or any other signal can leave a hidden file.
 - A build may remove hidden files even if it then fails. If a disk error stops it from removing one, it
-  fails with 1.
+  fails with 1. On a disk without locks it can't tell whose they are, and leaves them.
 - An export takes a negative level for one that the pyramid lacks, and a negative column or row for a
   window that isn't inside the raster. A whole number that doesn't fit in 64 bits is malformed.
 - An export is refused with 2 if a cell that has readings, and isn't hidden, would print its mean or

@@ -27,8 +27,8 @@ before. If they can't be kept, or the earlier pyramid may not be written, the bu
 
 A pyramid is written to a hidden file beside it, such as `.sea.ndp.HASH.saving~`, which stays if the
 build is killed. A build that succeeds has removed those of the builds to the same name that had ended
-by its last look, unless it isn't allowed to. NOTES.md has two limits of that. Builds to one name may
-overlap, and the last to finish wins.
+by its last look, unless it isn't allowed to. It can miss one if more than 257 ran at once. Builds to one
+name may overlap, and the last to finish wins.
 
 An infinity is no reading, and only NaN marks a hole. A build refuses a raster that has an infinite
 cell as a bad one, and names the first in the file's order by its column and row, which count from 0.

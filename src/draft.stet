@@ -24,6 +24,8 @@ pub fn save<T: Owned, E>(
   search: Search = :thorough,
   fill: fn(Draft) -> T fails E | io.Error,
 ) -> T {
+  claim never uses Disk.publish except [put_in_place]
+
   if file_name(path) is none { fail io.error(path, :invalid) }
 
   // Whoever runs the tool names this path in full, so a link there is theirs to follow.
