@@ -1,13 +1,5 @@
 # Notes
 
-## Open questions
-- May the program list the output's folder? That would take `may read anything` in package.stet, which
-  now allows only the raster and the output. So a build finds hidden files by trying their numbered
-  names, and stops after 257 in a row are free. It can miss one whose build began while more than 256
-  others to the same name were running.
-- Is a file mine if it has exactly a hidden file's name, hash and all, and is empty or begins with zeros
-  or `NDP1`? Nothing tells it from a killed build's, so it's removed. Any other file stays.
-
 ## Rules that must always hold
 1. A parent is a hole (NaN) exactly when all of its children are holes.
 2. A parent's coverage is the number of real cells of the original raster beneath it.
@@ -19,18 +11,18 @@
 8. A build never replaces anything of mine but an empty file or a pyramid.
 9. A build succeeds only if its raster has no infinite cell, so every cell that it saves is finite or
    a hole.
-10. Each exported mean or count is exactly the pyramid's, and no reading can be mistaken for a hole.
+10. Each exported mean or count is exactly the pyramid's. An export has one nodata value, which is the
+    one in its header, and no reading can be mistaken for it.
 11. An export has exactly the cells over its window, each placed on the ground that it was pooled from.
 12. A pyramid that today's build writes is never called bad.
 13. An export changes no file. One that's refused prints nothing on standard output, and one whose
     output is lost never exits with 0.
-14. An export has one nodata value, which is the one in its header.
-15. Without `--nodata`, every export is byte for byte as it was before that option.
-16. Clearing up never removes a running build's hidden file, or any file that I made.
+14. Clearing up never removes a running build's hidden file, or a file that I made, with one exception.
+    A file that has exactly a hidden file's name, and is empty or begins with zeros or `NDP1`, is taken
+    for a killed build's, and removed.
 
 ## Other rules
 - Any NaN in the input is a hole, whatever its sign and payload. A hole is written as 0x7e00.
-- A level is pooled from the previous level's 16-bit means, and not from the original cells.
 - A mean is the one that 64-bit floats give, rounded to the nearest half float, with ties to even.
 - A 1 by 1 raster has no coarser levels, so its pyramid is only a header. A side of 0 is refused.
 - A raster and a pyramid have to be regular files, and not pipes.
@@ -49,6 +41,3 @@
   fails with 1. On a disk without locks it can't tell whose they are, and leaves them.
 - An export takes a negative level for one that the pyramid lacks, and a negative column or row for a
   window that isn't inside the raster. A whole number that doesn't fit in 64 bits is malformed.
-- An export is refused with 2 if a cell that has readings, and isn't hidden, would print its mean or
-  count as the nodata value. The first in the file's order is named, unless any exported cell is
-  damaged. A hole's count of 0 is no reading, so `--counts --nodata 0` is always allowed.
