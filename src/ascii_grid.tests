@@ -1,7 +1,5 @@
 import ./layout
-
-const nan: u16 = 0x7e00
-const ten: u16 = 0x4900
+import ./samples { infinity, minus_32768, minus_infinity, nan, ten }
 
 fn ground_at(west: i128, north: i128, side: i128) -> Ground {
   Ground {
@@ -31,9 +29,9 @@ fn corner_text(mean: u16, count: u64, style: Style = Style {}) -> Text {
 
 test "each kind of damage is refused, hidden or not" {
   (mean, count) = each<(u16, u64)>(
-    (0x7c00, 1),
-    (0xfc00, 1),
-    (0x7c00, 0),
+    (infinity, 1),
+    (minus_infinity, 1),
+    (infinity, 0),
     (nan, 1),
     (nan, 1 << 63),
     (ten, 0),
@@ -77,7 +75,7 @@ test "a reading is never printed as the nodata value" {
     (ten, 10),
     (0, 0),
     (0x8000, 0),
-    (0xf800, -32768),
+    (minus_32768, -32768),
     (0x7bff, 65504),
     (0xfbff, -65504),
   )

@@ -4,8 +4,9 @@ import system { FakeDisk }
 import tasks
 import ./core_clock { CoreClock }
 import ./draft
-import ./model { Grid, Sample, earlier_output }
+import ./model { Grid, Sample }
 import ./raster_file
+import ./samples { earlier_output, infinity, minus_infinity, sample_grid, twenty }
 import ./slowing_clock { SlowingClock }
 
 with Fs, Disk, FileInfo, FileControl = FakeDisk.new()
@@ -49,7 +50,7 @@ test "bands, strips and blocks leave no seams" (sample: Sample, levels: u8, pair
 // Makes the cell at each of these indexes infinite, with the signs in turn.
 fn with_infinities(take grid: Grid, indexes: [Int]) -> Grid {
   for turn, index in indexes {
-    grid.cells[index] = if turn % 2 == 0 { 0x7c00 } else { 0xfc00 }
+    grid.cells[index] = if turn % 2 == 0 { infinity } else { minus_infinity }
   }
 
   grid
@@ -77,7 +78,7 @@ test "a lone infinity is found in any cell" {
 
 test "an infinity is found on either side of where a wide strip is cut into pieces" {
   width = strip_cells - 5
-  grid = Grid { width, height: 2, cells: List.filled(2 * width, u16(0x4d00)) }
+  grid = Grid { width, height: 2, cells: List.filled(2 * width, twenty) }
   index = each(strip_cells - 1, strip_cells, 2 * width - 1)
   expect built(with_infinities(grid, [index]), three_bands) fails BadRaster.infinite_cell(
     index - width,
@@ -137,7 +138,7 @@ const three_bands = Cuts { band_levels: 4, strip_pairs: 4, block_size: 32 }
 
 // Saves a raster of 40 rows, and an earlier output.
 fn save_tall_grid() -> Grid {
-  grid = Sample { width: 3, height: 40, holes: 30, readings: :temperatures, seed: 5 }.grid()
+  grid = sample_grid(3, 40)
   io.save("raster", grid.raster_file())
   io.save("pyramid", earlier_output)
   grid
@@ -208,10 +209,7 @@ test "whatever fails while several bands are built, the output is the old one or
 
 // Returns each level's time in milliseconds.
 fn times_of(width: model.SmallSide, height: model.SmallSide, cuts: Cuts) -> List<Int> {
-  io.save(
-    "raster",
-    Sample { width, height, holes: 30, readings: :temperatures, seed: 5 }.grid().raster_file(),
-  )
+  io.save("raster", sample_grid(width, height).raster_file())
   times = draft.save("pyramid", out => {
     raster_file.with_open("raster", source => write_pyramid(source, out, cuts))
   })

@@ -1,5 +1,5 @@
 import system { FakeDisk }
-import ./model { earlier_output }
+import ./samples { earlier_output }
 
 with Fs, Disk, FileInfo, FileControl = FakeDisk.new()
 

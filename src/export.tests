@@ -1,5 +1,6 @@
 import system { FakeDisk, FakeStdout }
 import ./model { DrawnRequest, Sample }
+import ./samples { sample_grid }
 
 with Fs, Disk, FileInfo, FileControl = FakeDisk.new(), Stdout = FakeStdout.new()
 
@@ -51,8 +52,7 @@ test "the first clash is named, and nothing is printed" (sample: Sample, patch: 
 type Index = Int where 0 <= it < 20 * 15
 
 test "the first damaged cell is named, and nothing is printed" (a: Index, b: Index, patch: u8) {
-  sample = Sample { width: 40, height: 30, holes: 30, readings: :temperatures, seed: 7 }
-  var contents = sample.grid().pyramid_file()
+  var contents = sample_grid(40, 30).pyramid_file()
   for index in [a, b] { contents[24 + 60 * (index / 20) + 40 + index % 20] = 5 }
 
   // Damage comes before a clash, wherever they are, and many cells have a count of 3.

@@ -8,12 +8,12 @@ import server/scenarios {
 }
 import unix
 import ./core_clock { CoreClock }
-import ./model { Grid, Sample, earlier_output }
-import ./slowing_clock { SlowingClock }
-
-fn sample_grid(width: model.SmallSide, height: model.SmallSide) -> Grid {
-  Sample { width, height, holes: 30, readings: :temperatures, seed: 7 }.grid()
+import ./model { Grid, Sample }
+import ./samples {
+  earlier_output, infinity, minus_32768, minus_infinity, minus_ten, nan, sample_grid, ten,
+  three_by_three, twenty,
 }
+import ./slowing_clock { SlowingClock }
 
 // Runs a test's commands on a machine that has two rasters, and an earlier output.
 fn with_tool(scene: fn()) {
@@ -146,7 +146,7 @@ fn jerky_main() -> u8 {
 }
 
 test "a raster that has an infinite cell is refused, and the first is named" with scenarios {
-  (up, down, nan, twenty) = (u16(0x7c00), u16(0xfc00), u16(0x7e00), u16(0x4d00))
+  (up, down) = (infinity, minus_infinity)
   (width, cells, column, row) = each<(Int, List<u16>, Int, Int)>(
     (4, [up, down, twenty, twenty, twenty, twenty, twenty, twenty], 0, 0),
     (3, [twenty, twenty, twenty, twenty, twenty, up], 2, 1),
@@ -427,13 +427,11 @@ test "two builds that clear up at once don't take each other's drafts" with scen
 }
 
 test "a refused build keeps the earlier pyramid, and a backup beside it" with scenarios {
-  (twenty, up) = (u16(0x4d00), u16(0x7c00))
+  bad = Grid { width: 2, height: 2, cells: [twenty, twenty, infinity, twenty] }
+  earlier = three_by_three().pyramid_file()
   with_tool(() => {
-    write_file(
-      "bad.ndr",
-      Grid { width: 2, height: 2, cells: [twenty, twenty, up, twenty] }.raster_file(),
-    )
-    for name in ["sea.ndp", ".sea.ndp.backup~"] { write_file("maps/{name}", small_pyramid()) }
+    write_file("bad.ndr", bad.raster_file())
+    for name in ["sea.ndp", ".sea.ndp.backup~"] { write_file("maps/{name}", earlier) }
     expect run_command("build bad.ndr maps/sea.ndp") == infinite_at(0, 1)
     header = "ncols 1\nnrows 1\nxllcorner 0\nyllcorner -4\ncellsize 4\nNODATA_value -99999"
     expect run_command("export maps/.sea.ndp.backup~ --level 2") == printed("{header}\n16")
@@ -452,6 +450,12 @@ test "hidden files are removed whatever the output is called" with scenarios {
   })
 }
 
+// The first hidden file's name has no number, and the others end in "-2.saving~" and so on. This
+// gives the first a "-1" and the others a leading zero, which no build ever does.
+fn misnumbered(name: Str) -> Text {
+  if name.contains("-") { name.replace("-", "-0") } else { name.replace(".saving~", "-1.saving~") }
+}
+
 test "a file of mine stays, however like a hidden file's its name is" with scenarios {
   pyramid = sample_grid(5, 3).pyramid_file()
   with_tool(() => {
@@ -464,7 +468,7 @@ test "a file of mine stays, however like a hidden file's its name is" with scena
     (mine, contents) = each<(Text, List<u8>)>(
       (".out.backup~", pyramid),
       ("{name}.bak", pyramid),
-      (name.replace("-", "-0").replace("f.", "f-1."), pyramid),
+      (misnumbered(name), pyramid),
       (name, copy "notes".bytes),
       (name, sample_grid(5, 3).raster_file()),
     )
@@ -687,21 +691,11 @@ test "a malformed option is refused before the file is looked at" with scenarios
   })
 }
 
-// The pyramid of a 3 x 3 raster that has four 10s and a 40.
-fn small_pyramid() -> List<u8> {
-  (ten, forty, nan) = (u16(0x4900), u16(0x5100), u16(0x7e00))
-  Grid {
-    width: 3,
-    height: 3,
-    cells: [ten, ten, forty, ten, ten, nan, nan, nan, nan],
-  }.pyramid_file()
-}
-
 fn given_twice(option: Str) -> CommandResult { refusal(2, "{option} was given twice (see --help)") }
 
 test "--counts is refused if it's given twice, but a file may have that name" with scenarios {
   with_tool(() => {
-    for name in ["sea.ndp", "--counts"] { write_file(name, small_pyramid()) }
+    for name in ["sea.ndp", "--counts"] { write_file(name, three_by_three().pyramid_file()) }
     write_file("notes.txt", "not a pyramid\n")
     arguments = each(
       "sea.ndp --level 1 --counts --counts",
@@ -895,8 +889,12 @@ fn clash_at(column: Int, row: Int, level: Int, no_data: Int) -> CommandResult {
 
 test "a shore at sea level is never left blank" with scenarios {
   // Level 1 has a hole, a 10, the mean of 10 and -10, and a thin -32768.
-  (nan, ten, minus_ten, deep) = (u16(0x7e00), u16(0x4900), u16(0xc900), u16(0xf800))
-  shore = Grid { width: 8, height: 1, cells: [nan, nan, ten, ten, ten, minus_ten, deep, nan] }
+  shore = Grid {
+    width: 8,
+    height: 1,
+    cells: [nan, nan, ten, ten, ten, minus_ten, minus_32768, nan],
+  }
+
   with_tool(() => {
     write_file("out", shore.pyramid_file())
     export = "export out --level 1"

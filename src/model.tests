@@ -150,9 +150,6 @@ pub fn Grid.pyramid_file(self) -> List<u8> {
   file
 }
 
-// It begins as a pyramid does, but no build could have written it.
-pub const earlier_output = "NDP1, earlier"
-
 // Writes units / 10^places, by moving the point.
 pub fn decimal_text(units: i128, places: Int) -> Text {
   var digits = "{units.abs()}".pad_start(places + 1, '0')

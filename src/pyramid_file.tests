@@ -1,5 +1,6 @@
 import system { FakeDisk }
 import ./model { Sample }
+import ./samples { sample_grid }
 
 with Fs, Disk, FileInfo, FileControl = FakeDisk.new()
 
@@ -8,9 +9,8 @@ fn raster_of(contents: [u8]) -> Shape {
   with_open("pyramid", source => source.raster)
 }
 
-fn small_pyramid() -> List<u8> {
-  Sample { width: 19, height: 3, holes: 30, readings: :temperatures, seed: 7 }.grid().pyramid_file()
-}
+// It has 186 bytes.
+fn five_levels() -> List<u8> { sample_grid(19, 3).pyramid_file() }
 
 fn header(width: u32, height: u32) -> List<u8> {
   concat(["NDP1", width.le_bytes(), height.le_bytes()])
@@ -23,15 +23,15 @@ test "a pyramid of any shape is opened" (sample: Sample) {
 
 test "a pyramid that's too short or too long is refused" {
   size = each(12, 185, 187, 198)
-  expect raster_of(concat([small_pyramid(), [0; 12]])[..size]) fails BadPyramid.wrong_size(
+  expect raster_of(concat([five_levels(), [0; 12]])[..size]) fails BadPyramid.wrong_size(
     Shape { width: 19, height: 3 },
     size,
   )
 }
 
 test "a damaged first header is refused" {
-  expect raster_of(small_pyramid()[..each(0, 4, 11)]) fails BadPyramid.not_a_pyramid
-  expect raster_of(concat(["NDR1", small_pyramid()[4..]])) fails BadPyramid.not_a_pyramid
+  expect raster_of(five_levels()[..each(0, 4, 11)]) fails BadPyramid.not_a_pyramid
+  expect raster_of(concat(["NDR1", five_levels()[4..]])) fails BadPyramid.not_a_pyramid
   expect raster_of(header(0, 1)) fails BadPyramid.no_cells
   expect raster_of(header(1, 0)) fails BadPyramid.no_cells
 
@@ -41,7 +41,7 @@ test "a damaged first header is refused" {
 
 test "each byte of each level's header is checked" {
   (number, start) = each((1, 12), (2, 84), (3, 111), (4, 132), (5, 164))
-  var contents = small_pyramid()
+  var contents = five_levels()
   contents[start + each(0..12)] ^= 1
   expect raster_of(contents) fails BadPyramid.wrong_level_header(number)
 }
