@@ -1,37 +1,18 @@
 // These tests run the real main on a simulated machine.
 import clock
-import codec
 import file_details
-import server/scenarios {
-  CommandResult, check_all_or_nothing, check_concurrent, read_file, read_file_bytes, run_command,
-  main_host, start_command, wait, write_file,
-}
 import unix
+import server/scenarios {
+  CommandResult, check_all_or_nothing, check_concurrent, main_host, read_file, read_file_bytes,
+  run_command, start_command, wait, write_file,
+}
 import ./core_clock { CoreClock }
 import ./model { Grid, Sample }
 import ./samples {
-  earlier_output, infinity, minus_32768, minus_infinity, minus_ten, nan, sample_grid, ten,
-  three_by_three, twenty,
+  earlier_output, infinity, minus_infinity, nan, sample_grid, three_by_three, twenty,
 }
 import ./slowing_clock { SlowingClock }
-
-// Runs a test's commands on a machine that has two rasters, and an earlier output.
-fn with_tool(scene: fn()) {
-  scenarios.run(main, autostart: false, files: [("out", earlier_output)], () => {
-    write_file("sea", sample_grid(5, 3).raster_file())
-    write_file("land", sample_grid(20, 35).raster_file())
-    scene()
-  })
-}
-
-fn refusal(exit_code: Int, message: Str) -> CommandResult {
-  CommandResult { exit_code, stderr: "pyramid: {message}\n" }
-}
-
-fn infinite_at(column: Int, row: Int) -> CommandResult {
-  cell = "the cell at column {column}, row {row}"
-  refusal(1, "bad raster: {cell} is infinite; mark missing data as NaN")
-}
+import ./scenes/machine { file_names, infinite_at, printed, refusal, with_tool }
 
 test "the pyramid's file matches the model's" (sample: Sample) with scenarios {
   with_tool(() => {
@@ -317,12 +298,6 @@ test "a raster that changes while it's read fails the build" with scenarios {
   })
 }
 
-fn file_names() -> List<Text> {
-  var names = List<Text>()
-  main_host().edit_disk(disk => { names = disk.files.keys().sorted() })
-  names
-}
-
 test "Ctrl-C leaves no half-written pyramid behind" with scenarios {
   with_tool(() => {
     names = file_names()
@@ -509,157 +484,6 @@ test "two builds to one file act as if one ran after the other" with scenarios {
   with_tool(() => check_concurrent("build sea out", "build land out"))
 }
 
-// The pyramid of an 11 x 7 raster.
-const sea_hex = """
-  4e4450310b00000007000000
-  060000000400000001000000
-  154c414c6d4c664c007e6d4c040401020002
-  1d4c444c434c2d4c7a4c007e040304020300
-  007e734b484c4e4c534c734c000104040102
-  264b007e164c204c4a4c4d4c010002010201
-  030000000200000001000000
-  2c4c4b4c754c0f0905
-  4c4b3d4c5a4c020b06
-  020000000100000001000000314c664c250b
-  0100000001000000080000003d4c3000000000000000
-  """
-
-fn sea_pyramid() -> List<u8> {
-  codec.from_hex(sea_hex.replace("\n", "")) else panic("it's hex")
-}
-
-// Runs an export on a machine that has that pyramid, and two damaged copies.
-fn expect_export(arguments: Str, expected: CommandResult) {
-  with_tool(() => {
-    var damaged = sea_pyramid()
-    (damaged[59], damaged[61]) = (3, 0x7c)  // In level 1, these are cells (5, 1) and (0, 2).
-    write_file("sea.ndp", sea_pyramid())
-    write_file("old.ndp", damaged)
-    write_file("cut.ndp", sea_pyramid()[..165])
-    expect run_command("export {arguments}") == expected
-  })
-}
-
-fn printed(lines: Str) -> CommandResult { CommandResult { stdout: "{lines}\n" } }
-
-fn damaged_at(column: Int, row: Int, level: Int) -> CommandResult {
-  refusal(1, "bad pyramid: the cell at column {column}, row {row} of level {level} is damaged")
-}
-
-test "a level is exported whole" with scenarios {
-  expect_export("sea.ndp --level 1", printed("""
-    ncols 6
-    nrows 4
-    xllcorner 0
-    yllcorner -8
-    cellsize 2
-    NODATA_value -99999
-    16.328125 17.015625 17.703125 17.59375 -99999 17.703125
-    16.453125 17.0625 17.046875 16.703125 17.90625 -99999
-    -99999 14.8984375 17.125 17.21875 17.296875 17.796875
-    14.296875 -99999 16.34375 16.5 17.15625 17.203125
-    """))
-}
-
-test "an export of a build's pyramid matches the model's" (
-  sample: Sample,
-  drawn: model.DrawnRequest,
-) with scenarios {
-  grid = sample.grid()
-  if grid.first_infinity() is not none or grid.cells.size == 1 { return }
-  request = drawn.on(grid)
-  with_tool(() => {
-    write_file("in", grid.raster_file())
-    expect run_command("build in out").exit_code == 0
-    expected = (CommandResult { stdout: grid.exported(request) }) catch cell {
-      clash_at(cell.column, cell.row, cell.level, cell.no_data)
-    }
-
-    expect run_command("export out {request.arguments()}") == expected
-  })
-}
-
-test "a file that can't be read, or isn't a pyramid, is refused before its level" with scenarios {
-  (file, message) = each(
-    ("missing", "missing: no such file or folder"),
-    ("sea", "bad pyramid: it doesn't begin with a pyramid's 12-byte NDP1 header"),
-    (
-      "cut.ndp",
-      "bad pyramid: a raster of 11 x 7 has a pyramid of 166 bytes, but this file has 165",
-    ),
-  )
-  expect_export("{file} --level {each(1, 9)}", refusal(1, message))
-}
-
-test "a level that the pyramid lacks is refused" with scenarios {
-  level = each(0, 5, -1, Int.max_value(), Int.min_value())
-  expect_export("old.ndp --level {level}", refusal(2, "there's no level {level} in this pyramid"))
-}
-
-test "the first damaged cell is named, and other levels are still exported" with scenarios {
-  if each(true, false) {
-    return expect_export("old.ndp --level 1", damaged_at(5, 1, 1))
-  }
-
-  expect_export("old.ndp --level 4", printed("""
-    ncols 1
-    nrows 1
-    xllcorner 0
-    yllcorner -16
-    cellsize 16
-    NODATA_value -99999
-    16.953125
-    """))
-}
-
-test "damage outside the window is ignored, and is named in the level's own columns and rows"
-    with scenarios {
-  (window, expected) = each(
-    ("10 3 1 1", damaged_at(5, 1, 1)),
-    ("1 2 9 5", damaged_at(0, 2, 1)),
-    (
-      "9 3 1 2",
-      printed("""
-        ncols 1
-        nrows 2
-        xllcorner 8
-        yllcorner -6
-        cellsize 2
-        NODATA_value -99999
-        17.90625
-        17.296875
-        """),
-    ),
-  )
-  expect_export("old.ndp --level 1 --window {window}", expected)
-}
-
-test "a window that isn't wholly inside the raster is refused, before any damage" with scenarios {
-  most = Int.max_value()
-  window = each(
-    "8 4 3 4",
-    "0 0 12 7",
-    "11 0 1 1",
-    "0 7 1 1",
-    "-1 0 2 2",
-    "0 -1 2 2",
-    "{most} {most} {most} {most}",
-    "1 1 {most} 1",
-  )
-  expect_export(
-    "{each("sea.ndp --level 1", "old.ndp --fit 9")} --window {window}",
-    refusal(2, "the window isn't inside the 11 x 7 raster"),
-  )
-}
-
-test "a single cell has no level to export, whatever the window" with scenarios {
-  with_tool(() => {
-    write_file("one", sample_grid(1, 1).pyramid_file())
-    expect run_command("export one {each("--level 1", "--fit 3", "--fit 1 --window 5 5 1 1")}")
-      == refusal(2, "there's no level 1 in this pyramid")
-  })
-}
-
 test "a malformed option is refused before the file is looked at" with scenarios {
   (options, message) = each(
     ("--window 0 0 1 1", "exactly one of --level and --fit is needed"),
@@ -723,155 +547,6 @@ test "every option that a command's help lists is refused if it's given twice" w
   })
 }
 
-test "a window is fitted, and placed on the map" with scenarios {
-  expect_export(
-    "sea.ndp --fit 2 --window 3 1 4 4 --place -180 90.0 0.004166666666666667",
-    printed("""
-      ncols 2
-      nrows 2
-      xllcorner -180
-      yllcorner 89.966666666666666664
-      cellsize 0.016666666666666668
-      NODATA_value -99999
-      16.6875 17.171875
-      14.59375 16.953125
-      """),
-  )
-}
-
-test "thin cells are hidden among counts" with scenarios {
-  expect_export("sea.ndp --level 2 --window 0 0 11 7 --min-cover 50 --counts", printed("""
-    ncols 3
-    nrows 2
-    xllcorner 0
-    yllcorner -8
-    cellsize 4
-    NODATA_value -99999
-    15 9 -99999
-    -99999 11 6
-    """))
-}
-
-test "a fitted cell that overhangs the raster has fewer cells to cover" with scenarios {
-  expect_export(
-    "sea.ndp --fit 1 --window 7 6 2 1 --place 500000.5 480 30 --min-cover 59",
-    printed("""
-      ncols 1
-      nrows 1
-      xllcorner 500000.5
-      yllcorner 0
-      cellsize 480
-      NODATA_value -99999
-      16.953125
-      """),
-  )
-}
-
-test "a damaged cell is refused even if it would be hidden" with scenarios {
-  expect_export("old.ndp --level 1 --min-cover 100", damaged_at(5, 1, 1))
-}
-
-test "counts are exported from between damaged cells" with scenarios {
-  expect_export("old.ndp --level 1 --window 2 2 8 5 --place -0.5 2 0.25 --counts", printed("""
-    ncols 4
-    nrows 3
-    xllcorner 0
-    yllcorner 0
-    cellsize 0.5
-    NODATA_value -99999
-    3 4 2 3
-    1 4 4 1
-    0 2 1 2
-    """))
-}
-
-test "a pyramid that's cut short is refused, even if the window's cells are whole" with scenarios {
-  expect_export(
-    "cut.ndp --level 1 --window 0 0 2 2",
-    refusal(1, "bad pyramid: a raster of 11 x 7 has a pyramid of 166 bytes, but this file has 165"),
-  )
-}
-
-test "a chosen nodata value marks the holes" with scenarios {
-  expect_export("sea.ndp --level 1 --nodata -9999", printed("""
-    ncols 6
-    nrows 4
-    xllcorner 0
-    yllcorner -8
-    cellsize 2
-    NODATA_value -9999
-    16.328125 17.015625 17.703125 17.59375 -9999 17.703125
-    16.453125 17.0625 17.046875 16.703125 17.90625 -9999
-    -9999 14.8984375 17.125 17.21875 17.296875 17.796875
-    14.296875 -9999 16.34375 16.5 17.15625 17.203125
-    """))
-}
-
-test "a chosen nodata value goes with a fit, a window, a place and a cover" with scenarios {
-  expect_export(
-    "sea.ndp --fit 3 --window 0 2 6 5 --place -4.5 48.25 0.125 --min-cover 50 --nodata -32768",
-    printed("""
-      ncols 3
-      nrows 3
-      xllcorner -4.5
-      yllcorner 47.25
-      cellsize 0.25
-      NODATA_value -32768
-      16.453125 17.0625 17.046875
-      -32768 -32768 17.125
-      14.296875 -32768 16.34375
-      """),
-  )
-}
-
-test "a nodata value has no minus on zero" with scenarios {
-  expect_export("sea.ndp --level 2 --min-cover 50 --nodata -0", printed("""
-    ncols 3
-    nrows 2
-    xllcorner 0
-    yllcorner -8
-    cellsize 4
-    NODATA_value 0
-    16.6875 17.171875 0
-    0 16.953125 17.40625
-    """))
-}
-
-test "a nodata value has no needless zero, and is in the header even if no cell has it"
-    with scenarios {
-  expect_export("sea.ndp --level 1 --window 6 0 5 4 --nodata -09999 --counts", printed("""
-    ncols 3
-    nrows 2
-    xllcorner 6
-    yllcorner -4
-    cellsize 2
-    NODATA_value -9999
-    2 0 2
-    2 3 0
-    """))
-}
-
-test "a chosen nodata value hides thin counts" with scenarios {
-  expect_export("sea.ndp --level 1 --min-cover 50 --nodata 999999999 --counts", printed("""
-    ncols 6
-    nrows 4
-    xllcorner 0
-    yllcorner -8
-    cellsize 2
-    NODATA_value 999999999
-    4 4 999999999 2 999999999 2
-    4 3 4 2 3 999999999
-    999999999 999999999 4 4 999999999 2
-    1 999999999 2 1 2 1
-    """))
-}
-
-test "a damaged cell is refused whatever the nodata value" with scenarios {
-  // The first cell's count is 4.
-  options = each("--nodata -9999", "--nodata 4 --counts")
-  expect_export("old.ndp --level 1 {options}", damaged_at(5, 1, 1))
-}
-
 test "a malformed nodata value is refused before the file is looked at" with scenarios {
   value = each("-9999.0", "+5", "1e3", "nan", "-", "0x10", "1_0", "1000000000", "-0000000001", "٣")
   with_tool(() => {
@@ -882,80 +557,8 @@ test "a malformed nodata value is refused before the file is looked at" with sce
   })
 }
 
-fn clash_at(column: Int, row: Int, level: Int, no_data: Int) -> CommandResult {
-  cell = "the cell at column {column}, row {row} of level {level}"
-  refusal(2, "{cell} is {no_data}, and would be mistaken for a hole; choose another --nodata")
-}
-
-test "a shore at sea level is never left blank" with scenarios {
-  // Level 1 has a hole, a 10, the mean of 10 and -10, and a thin -32768.
-  shore = Grid {
-    width: 8,
-    height: 1,
-    cells: [nan, nan, ten, ten, ten, minus_ten, minus_32768, nan],
-  }
-
-  with_tool(() => {
-    write_file("out", shore.pyramid_file())
-    export = "export out --level 1"
-    expect run_command("{export} --nodata 0") == clash_at(2, 0, 1, 0)
-    expect run_command("{export} --nodata -32768") == clash_at(3, 0, 1, -32768)
-    expect run_command("{export} --nodata 2 --counts") == clash_at(1, 0, 1, 2)
-    expect run_command("{export} --nodata 0 --window 0 0 4 1").stdout.ends_with("\n0 10\n")
-    expect run_command("{export} --nodata 0 --counts").stdout.ends_with("\n0 2 2 1\n")
-    expect run_command("{export} --nodata -32768 --min-cover 51").stdout
-      .ends_with("\n-32768 10 0 -32768\n")
-  })
-}
-
 test "the export's help describes the nodata value" with scenarios {
   with_tool(() => {
     expect run_command("export --help").stdout.contains("--nodata VALUE")
-  })
-}
-
-fn land_export() -> Text {
-  sample_grid(20, 35).exported(model.Request {
-    choice: :level(1),
-    window: (0, 0, 20, 35),
-    place: [0, 0, 10.pow(18)],
-    min_cover: 0,
-    has_counts: false,
-  })
-}
-
-test "an export is of the old pyramid or the new one, while a build replaces it" with scenarios {
-  with_tool(() => {
-    write_file("out", sea_pyramid())
-    earlier = run_command("export out --level 1").stdout
-    build = start_command("build land out")
-    wait(1ms * each(0..20))
-    result = run_command("export out --level 1")
-    expect result == CommandResult { stdout: earlier }
-      or result == CommandResult { stdout: land_export() }
-    expect build.wait_for_exit(1s) == 0
-  })
-}
-
-test "a pyramid that's written during its export fails it" with scenarios {
-  with_tool(() => {
-    write_file("out", sea_pyramid())
-    changed = each(concat([sea_pyramid()[..165], [1]]), copy sea_pyramid()[..30])
-    command = start_command("export out --level 1")
-    wait(1ms * each(1, 3))
-    main_host().edit_disk(disk => disk.write_file("out", changed))
-    expect command.wait_for_exit(1s) == 1
-    expect command.stderr() == "pyramid: out: it has changed since it was read\n"
-  })
-}
-
-test "an export whose output is closed fails" with scenarios {
-  with_tool(() => {
-    write_file("out", sea_pyramid())
-    command = start_command("export out --level 1", has_piped_output: true)
-    wait(1ms * each(0, 3))
-    command.close_output()
-    expect command.wait_for_exit(1s) == 1
-    expect command.stderr() == "pyramid: standard output: it's closed\n"
   })
 }
