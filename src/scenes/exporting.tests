@@ -1,7 +1,7 @@
 // What an export prints, and which pyramids, levels and windows it refuses.
 import server/scenarios { CommandResult, main_host, run_command, start_command, wait, write_file }
 import /src/model { Sample }
-import /src/samples { sample_grid }
+import /src/samples { sample_grid, three_by_three }
 import ./machine { clash_at, damaged_at, expect_export, printed, refusal, sea_pyramid, with_tool }
 
 test "a level is exported whole" with scenarios {
@@ -100,16 +100,26 @@ test "a pyramid that's cut short is refused, even if the window's cells are whol
   )
 }
 
+test "a wrong header is refused, even if it's another level's" with scenarios {
+  var contents = three_by_three().pyramid_file()
+  contents[44] = 8  // This is the size of level 2's counts.
+  with_tool(() => {
+    write_file("old.ndp", contents)
+    expect run_command("export old.ndp --level 1")
+      == refusal(1, "bad pyramid: the header of level 2 doesn't match its raster")
+  })
+}
+
 test "a level that the pyramid lacks is refused" with scenarios {
   level = each(0, 5, -1, Int.max_value(), Int.min_value())
   expect_export("old.ndp --level {level}", refusal(2, "there's no level {level} in this pyramid"))
 }
 
 test "a single cell has no level to export, whatever the window" with scenarios {
+  options = each("--level 1", "--fit 1", "--fit 3", "--fit 1 --window 5 5 1 1")
   with_tool(() => {
     write_file("one", sample_grid(1, 1).pyramid_file())
-    expect run_command("export one {each("--level 1", "--fit 3", "--fit 1 --window 5 5 1 1")}")
-      == refusal(2, "there's no level 1 in this pyramid")
+    expect run_command("export one {options}") == refusal(2, "there's no level 1 in this pyramid")
   })
 }
 

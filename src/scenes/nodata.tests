@@ -1,7 +1,7 @@
 // Exports that choose their own nodata value.
 import server/scenarios { run_command, write_file }
 import /src/model { Grid }
-import /src/samples { minus_32768, minus_ten, nan, ten }
+import /src/samples { minus_32768, minus_ten, nan, ten, three_by_three }
 import ./machine { clash_at, damaged_at, expect_export, printed, with_tool }
 
 test "a chosen nodata value marks the holes" with scenarios {
@@ -102,5 +102,19 @@ test "a shore at sea level is never left blank" with scenarios {
     expect run_command("{export} --nodata 0 --counts").stdout.ends_with("\n0 2 2 1\n")
     expect run_command("{export} --nodata -32768 --min-cover 51").stdout
       .ends_with("\n-32768 10 0 -32768\n")
+  })
+}
+
+test "a reading may equal the nodata value only if it's hidden, and a hole's count always may"
+    with scenarios {
+  header = "ncols 2\nnrows 2\nxllcorner 0\nyllcorner -4\ncellsize 2\nNODATA_value"
+  (options, expected) = each(
+    ("--nodata 40", clash_at(1, 0, 1, 40)),
+    ("--nodata 40 --min-cover 51", printed("{header} 40\n10 40\n40 40")),
+    ("--counts --nodata 0", printed("{header} 0\n4 1\n0 0")),
+  )
+  with_tool(() => {
+    write_file("sea.ndp", three_by_three().pyramid_file())
+    expect run_command("export sea.ndp --level 1 {options}") == expected
   })
 }

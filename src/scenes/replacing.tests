@@ -74,6 +74,14 @@ test "an output that can't be read is left alone" with scenarios {
   })
 }
 
+test "a folder is never replaced" with scenarios {
+  with_tool(() => {
+    write_file("maps/notes.txt", "Cruise notes\n")
+    expect run_command("build sea maps") == refusal(1, "maps: it's a folder")
+    expect read_file("maps/notes.txt") == "Cruise notes\n"
+  })
+}
+
 test "a path that ends like a folder's isn't taken for a file's" with scenarios {
   with_tool(() => {
     path = each("out/", "out/.", "new/", ".")

@@ -1,9 +1,9 @@
 // The times that a build and an estimate report.
 import clock
-import server/scenarios { CommandResult, run_command }
+import server/scenarios { CommandResult, run_command, write_file }
 import /src/core_clock { CoreClock }
 import /src/main
-import /src/samples { sample_grid }
+import /src/samples { sample_grid, three_by_three }
 import /src/slowing_clock { SlowingClock }
 import ./machine { refusal, with_tool }
 
@@ -66,5 +66,13 @@ test "an estimate has the same levels as a build" with scenarios {
 
     expect run_command("estimate out")
       == refusal(1, "bad raster: it doesn't begin with a raster's 12-byte NDR1 header")
+  })
+}
+
+test "an estimate refuses a raster that's cut short" with scenarios {
+  with_tool(() => {
+    write_file("cut.ndr", three_by_three().raster_file()[..29])
+    expect run_command("estimate cut.ndr")
+      == refusal(1, "bad raster: a raster of 3 x 3 has 30 bytes, but this file has 29")
   })
 }
