@@ -8,6 +8,7 @@ import ./layout
 import ./leftovers { Search }
 import ./permissions
 import ./proofs/tiling { in_range }
+import ./reading
 
 pub type Draft { file: FileId, path: Path }
 
@@ -97,9 +98,8 @@ fn check_replaceable(folder: io.Folder, name: Str, path: Path) {
     :pipe | :socket | :char_device | :block_device | :unknown => fail io.error(path, :not_file)
   }
 
-  file = folder.open(name)
-  start = file.read_exact(0, min(file.size(), layout.header_size)) else fail file.error(:changed)
-  if not layout.is_replaceable(start) { fail NotAPyramid { name: path.display() } }
+  start = reading.start_of(folder.open(name))
+  if not layout.is_replaceable(start.bytes) { fail NotAPyramid { name: path.display() } }
 }
 
 // Returns none for a path that can only be a folder's, such as "out/".

@@ -12,6 +12,18 @@ pub const pyramid_magic = "NDP1"
 // 1/64 of the pyramid's cells, so eight bytes there cost little, and never overflow.
 pub const last_narrow_level = 3
 
+// Both kinds of file begin with their magic, and then the raster's width and height.
+fn has_header(start: [u8], magic: Str) -> Bool {
+  start.size >= header_size and start.starts_with(magic)
+}
+
+// Returns none if a side is 0.
+fn shape_in(header: [u8]) -> Shape? {
+  require header.size >= header_size
+
+  Shape { width: try Side.of(header.load_le32(4)), height: try Side.of(header.load_le32(8)) }
+}
+
 pub type BadRaster =
   | not_a_raster
   | no_cells
@@ -24,8 +36,7 @@ BadRaster is Shown {
       :not_a_raster => "it doesn't begin with a raster's {header_size}-byte {raster_magic} header"
       :no_cells => "its width or height is 0"
       :wrong_size(shape, file_size) => {
-        needed = header_size + 2 * i128(shape.width) * i128(shape.height)
-        "a raster of {shape} has {needed} bytes, but this file has {file_size}"
+        "a raster of {shape} has {raster_size(shape)} bytes, but this file has {file_size}"
       }
       :infinite_cell(column, row) => {
         "the cell at column {column}, row {row} is infinite; mark missing data as NaN"
@@ -35,23 +46,20 @@ BadRaster is Shown {
 }
 
 // Returns the shape of the raster whose file begins with `start`.
-pub fn read_header(start: [u8], file_size: Size) -> Shape fails BadRaster {
+pub fn read_raster_header(start: [u8], file_size: Size) -> Shape fails BadRaster {
   claim never panics
   claim succeeds == is_raster(start, file_size)
   claim if succeeds {
     result.width == start.load_le32(4) and result.height == start.load_le32(8)
   }
 
-  if start.size < header_size or not start.starts_with(raster_magic) { fail :not_a_raster }
-  width = Side.of(start.load_le32(4)) else fail :no_cells
-  height = Side.of(start.load_le32(8)) else fail :no_cells
-  shape = Shape { width, height }
-  if header_size + 2 * i128(width) * i128(height) != file_size {
-    fail :wrong_size(shape, file_size)
-  }
-
+  if not has_header(start, raster_magic) { fail :not_a_raster }
+  shape = shape_in(start) else fail :no_cells
+  if raster_size(shape) != file_size { fail :wrong_size(shape, file_size) }
   shape
 }
+
+fn raster_size(shape: Shape) -> i128 { header_size + 2 * i128(shape.width) * i128(shape.height) }
 
 spec fn is_raster(start: [u8], file_size: Int) -> Bool {
   start.size >= 12
@@ -100,10 +108,8 @@ pub fn read_pyramid_header(start: [u8], file_size: Size) -> Shape fails BadPyram
     }
   }
 
-  if start.size < header_size or not start.starts_with(pyramid_magic) { fail :not_a_pyramid }
-  width = Side.of(start.load_le32(4)) else fail :no_cells
-  height = Side.of(start.load_le32(8)) else fail :no_cells
-  shape = Shape { width, height }
+  if not has_header(start, pyramid_magic) { fail :not_a_pyramid }
+  shape = shape_in(start) else fail :no_cells
   if pyramid_size(shape) != file_size { fail :wrong_size(shape, file_size) }
   shape
 }

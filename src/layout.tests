@@ -6,19 +6,19 @@ fn header(width: u32, height: u32) -> List<u8> {
 
 test "a header has to match the size of its file" {
   shape = Shape { width: 5, height: 3 }
-  expect read_header(header(5, 3), 42) == shape
+  expect read_raster_header(header(5, 3), 42) == shape
   file_size = each(12, 41, 43)
-  expect read_header(header(5, 3), file_size) fails BadRaster.wrong_size(shape, file_size)
+  expect read_raster_header(header(5, 3), file_size) fails BadRaster.wrong_size(shape, file_size)
 }
 
 test "a damaged header is refused" {
-  expect read_header(header(1, 1)[..11], 11) fails :not_a_raster
-  expect read_header(pyramid_header(Shape { width: 1, height: 1 }), 14) fails :not_a_raster
-  expect read_header(header(0, 3), 12) fails :no_cells
-  expect read_header(header(3, 0), 12) fails :no_cells
+  expect read_raster_header(header(1, 1)[..11], 11) fails :not_a_raster
+  expect read_raster_header(pyramid_header(Shape { width: 1, height: 1 }), 14) fails :not_a_raster
+  expect read_raster_header(header(0, 3), 12) fails :no_cells
+  expect read_raster_header(header(3, 0), 12) fails :no_cells
 
   // The size of these cells doesn't fit in an Int.
-  expect read_header(header(1 << 31, 1 << 31), 12) fails :wrong_size(_, _)
+  expect read_raster_header(header(1 << 31, 1 << 31), 12) fails :wrong_size(_, _)
 }
 
 test "a row has its means and then its counts, which widen after level 3" {

@@ -6,6 +6,7 @@ import fnv
 import io
 import system { in_use_byte }
 import ./layout
+import ./reading
 
 // The program may reach the output's own drafts, but may not list their folder, so it tries their
 // names in turn, at 2 microseconds each. A draft only lies beyond a gap in the numbers if that many
@@ -32,7 +33,7 @@ pub fn clear(folder: io.Folder, output: Str, search: Search) -> List<io.File> {
         if stat.kind is :file and remove_or_spare(folder, name) is some(file) { spared.push(file) }
       }
     } catch problem {
-      // It may have just gone, or not be this user's to remove.
+      // It may have just changed or gone, or not be this user's to remove.
       if problem.reason is :other | :too_many { fail problem }
     }
   }
@@ -57,8 +58,7 @@ fn remove_or_spare(folder: io.Folder, name: Str) -> io.File? {
   // A leftover may be read-only or another user's, but NFS only flocks a file that's open to write.
   file = folder.open_to_write(name, create: false, durable: false) catch _ { folder.open(name) }
   if Disk.lock(file.handle, in_use_byte, 1, :shared) is not :done { return none }
-  start = try file.read_exact(0, min(file.size(), layout.header_size))
-  if not could_be_draft(start) { return file }
+  if not could_be_draft(reading.start_of(file).bytes) { return file }
 
   // If another build removed it first, its name might go to a running draft. So they take turns.
   if FileControl.flock(file.handle, :exclusive) is not :done { return none }

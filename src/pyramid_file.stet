@@ -2,6 +2,7 @@
 import io
 import ./layout { BadPyramid, Place, header_size }
 import ./level { Level }
+import ./reading
 import ./rows { Row }
 import ./shape { Shape }
 import ./window { Window }
@@ -22,9 +23,8 @@ pub fn with_open<T: Owned, E>(path: Path, use: fn(PyramidFile) -> T fails E) -> 
 }
 
 fn checked(take file: io.File) -> PyramidFile {
-  size = file.size()
-  start = file.read_exact(0, min(size, header_size)) else fail file.error(:changed)
-  raster = layout.read_pyramid_header(start, size)
+  start = reading.start_of(file)
+  raster = layout.read_pyramid_header(start.bytes, start.file_size)
   places = layout.places(raster)
   for place in places {
     header = file.read_exact(place.start - header_size, header_size) else fail file.error(:changed)
@@ -59,7 +59,7 @@ fn PyramidFile.read_whole_rows<E>(
   for top in patch.top..patch.bottom by rows_per_read {
     shape = Shape { width: place.shape.width, height: min(rows_per_read, patch.bottom - top) }
     size = level.size_of(shape, kind)
-    @fill(place.row_start(top), edit buffer[..size])
+    reading.fill(@file, place.row_start(top), edit buffer[..size])
     strip = Level { shape, kind, bytes: buffer[..size] }
     for y in 0..shape.height {
       visit(top + y, strip.row(y).columns(patch.left, patch.right))
@@ -77,12 +77,10 @@ fn PyramidFile.read_parts_of_rows<E>(
   var means = List.filled(2 * patch.width(), u8(0))
   var counts = List.filled(kind.size * patch.width(), u8(0))
   for y in patch.top..patch.bottom {
-    @fill(place.row_start(y) + 2 * patch.left, edit means)
-    @fill(place.row_start(y) + 2 * place.shape.width + kind.size * patch.left, edit counts)
+    means_start = place.row_start(y)
+    counts_start = means_start + 2 * place.shape.width
+    reading.fill(@file, means_start + 2 * patch.left, edit means)
+    reading.fill(@file, counts_start + kind.size * patch.left, edit counts)
     visit(y, Row { kind, means, counts })
   }
-}
-
-fn PyramidFile.fill(self, at: Size, edit bytes: [u8]) {
-  if @file.read_at(at, edit bytes) < bytes.size { fail @file.error(:changed) }
 }

@@ -1,6 +1,7 @@
 // A raster on disk, which is read a run of rows at a time.
 import io
 import ./layout { header_size }
+import ./reading
 import ./shape { Shape }
 
 pub type RasterFile { file: io.File, pub readonly shape: Shape }
@@ -9,15 +10,12 @@ pub type RasterFile { file: io.File, pub readonly shape: Shape }
 // than the file would fill. Fails if the file changes while `use` runs.
 pub fn with_open<T: Owned, E>(path: Path, use: fn(RasterFile) -> T fails E) -> T {
   file = io.open(path)
-  size = file.size()
-  start = file.read_exact(0, min(size, header_size)) else fail file.error(:changed)
-  source = RasterFile { shape: layout.read_header(start, size), file }
+  start = reading.start_of(file)
+  source = RasterFile { shape: layout.read_raster_header(start.bytes, start.file_size), file }
   source.file.fail_if_changed(() => use(source))
 }
 
 // Fills `bytes` with consecutive cells, from the one at (x, y) on.
 pub fn RasterFile.read_from(self, x: Size, y: Size, edit bytes: [u8]) {
-  if @file.read_at(header_size + 2 * (@shape.width * y + x), edit bytes) < bytes.size {
-    fail @file.error(:changed)
-  }
+  reading.fill(@file, header_size + 2 * (@shape.width * y + x), edit bytes)
 }
