@@ -12,11 +12,25 @@ import ./slowing_clock { SlowingClock }
 with Fs, Disk, FileInfo, FileControl = FakeDisk.new()
 with CoreClock = SlowingClock()
 
-// A thorough search for leftovers would take most of a simulation's faults.
-fn build_with(cuts: Cuts) {
-  draft.save("pyramid", :quick, out => {
-    _ = raster_file.with_open("raster", source => write_pyramid(source, out, cuts))
-  })
+fn fill(out: Draft, cuts: Cuts) -> List<LevelTime> {
+  raster_file.with_open("raster", source => write_pyramid(source, out, cuts))
+}
+
+fn build_with(cuts: Cuts) { _ = draft.save("pyramid", out => fill(out, cuts)) }
+
+const three_bands = Cuts { band_levels: 4, strip_pairs: 4, block_size: 32 }
+
+// Saves a raster of 40 rows, and an earlier output.
+fn save_tall_grid() -> Grid {
+  grid = sample_grid(3, 40)
+  io.save("raster", grid.raster_file())
+  io.save("pyramid", earlier_output)
+  grid
+}
+
+fn expect_no_new_output() {
+  expect Fs.files["pyramid"] == earlier_output.bytes
+  expect Fs.files.keys().sorted() == ["pyramid", "raster"]
 }
 
 fn built(grid: Grid, cuts: Cuts) -> List<u8> {
@@ -134,21 +148,6 @@ test "what's kept in memory depends on the width and the cores, whatever the hei
   }
 }
 
-const three_bands = Cuts { band_levels: 4, strip_pairs: 4, block_size: 32 }
-
-// Saves a raster of 40 rows, and an earlier output.
-fn save_tall_grid() -> Grid {
-  grid = sample_grid(3, 40)
-  io.save("raster", grid.raster_file())
-  io.save("pyramid", earlier_output)
-  grid
-}
-
-fn expect_no_new_output() {
-  expect Fs.files["pyramid"] == earlier_output.bytes
-  expect Fs.files.keys().sorted() == ["pyramid", "raster"]
-}
-
 test "a disk that's too full fails the build before a cell is read or a byte is written" {
   Fs.free_bytes = save_tall_grid().pyramid_file().size - 1
   writes = Disk.write_at.calls.size
@@ -196,24 +195,52 @@ test "a raster that changes before or after its bands are read fails the build" 
   expect_no_new_output()
 }
 
+// A simulation has a budget for each case of an `each`, so it tries more faults if crashes have a
+// case to themselves.
+const all_but_crashes = sim.FaultKind.all.filter(kind => kind is not :crash)
+
+// The cuts are made on copies of the disk, since a drawn one would use up that budget.
+fn expect_old_or_new_after_power_cuts(pyramid: [u8]) {
+  for seed in 0..9 {
+    var disk = Disk.at_snapshot()
+    disk.restart(seed)
+    expect disk.files["pyramid"] == earlier_output.bytes or disk.files["pyramid"] == pyramid
+  }
+}
+
 test "whatever fails while several bands are built, the output is the old one or the new one" {
-  grid = save_tall_grid()
-  simulate(() => sim.with_crashes(() => {
+  left_out = each<List<sim.FaultKind>>([:crash], all_but_crashes)
+  pyramid = save_tall_grid().pyramid_file()
+  sim.with_crashes(() => {
+    _ = draft.save(
+      "pyramid",
+      out => simulate(except: left_out, () => fill(out, three_bands)),
+    ) catch _ {
+      return
+    }
+
+    expect Fs.files["pyramid"] == pyramid
+  })
+
+  expect_old_or_new_after_power_cuts(pyramid)
+}
+
+// Most of these faults come in the searches for leftovers, so only some are tried.
+test "whatever fails in a whole build of several bands, the output is the old one or the new one" {
+  left_out = each<List<sim.FaultKind>>([], [:crash], all_but_crashes)
+  pyramid = save_tall_grid().pyramid_file()
+  simulate(except: left_out, () => sim.with_crashes(() => {
     build_with(three_bands) catch _ { return }
-    expect Fs.files["pyramid"] == grid.pyramid_file()
+    expect Fs.files["pyramid"] == pyramid
   }))
 
-  Disk.restart(Sim.below(9))
-  expect Fs.files["pyramid"] == earlier_output.bytes or Fs.files["pyramid"] == grid.pyramid_file()
+  expect_old_or_new_after_power_cuts(pyramid)
 }
 
 // Returns each level's time in milliseconds.
 fn times_of(width: model.SmallSide, height: model.SmallSide, cuts: Cuts) -> List<Int> {
   io.save("raster", sample_grid(width, height).raster_file())
-  times = draft.save("pyramid", out => {
-    raster_file.with_open("raster", source => write_pyramid(source, out, cuts))
-  })
-
+  times = draft.save("pyramid", out => fill(out, cuts))
   expect times.map(level => level.shape) == Shape { width, height }.coarser()
   times.map(level => level.time.ms())
 }

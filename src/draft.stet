@@ -5,7 +5,7 @@ import file_details
 import io
 import system { FileId }
 import ./layout
-import ./leftovers { Search }
+import ./leftovers
 import ./permissions
 import ./proofs/tiling { in_range }
 import ./reading
@@ -18,13 +18,8 @@ pub data TakenByLink { name: Text }
 const options = SaveOptions { mode: 0o666 }
 
 // Saves what `fill` writes, as `io.save` would, unless that would replace a file that's neither
-// empty nor a pyramid. If anything fails, the earlier output stays. `search` is the last one for
-// leftovers, which a simulation shortens.
-pub fn save<T: Owned, E>(
-  path: Path,
-  search: Search = :thorough,
-  fill: fn(Draft) -> T fails E | io.Error,
-) -> T {
+// empty nor a pyramid. If anything fails, the earlier output stays.
+pub fn save<T: Owned, E>(path: Path, fill: fn(Draft) -> T fails E | io.Error) -> T {
   claim never uses Disk.publish except [put_in_place]
 
   if file_name(path) is none { fail io.error(path, :invalid) }
@@ -47,7 +42,7 @@ pub fn save<T: Owned, E>(
       is_filling = true
       result = fill(Draft { file: pending.file, path })
       is_filling = false
-      put_in_place(pending, folder, name, path, search)
+      put_in_place(pending, folder, name, path)
       result
     })
   } catch io.Error(problem) {
@@ -58,7 +53,7 @@ pub fn save<T: Owned, E>(
 
 // The output may have changed during the build. A sync can take seconds, so it comes before the
 // last look, and leaves the one in `commit` nothing to do.
-fn put_in_place(pending: PendingFile, folder: io.Folder, name: Str, path: Path, search: Search) {
+fn put_in_place(pending: PendingFile, folder: io.Folder, name: Str, path: Path) {
   // The rename would replace anything, so the last look has to have found nothing of the user's.
   claim before PendingFile.commit(_) {
     last io.Folder.stat(folder, name) returned found
@@ -73,7 +68,7 @@ fn put_in_place(pending: PendingFile, folder: io.Folder, name: Str, path: Path, 
       :timed_out | :malformed => fail io.error(path, :other)
     }
 
-    _spared = leftovers.clear(folder, name, search)
+    _spared = leftovers.clear(folder, name, :thorough)
     check_replaceable(folder, name, path)
     if not update_permissions(pending, folder, name, path) { return pending.commit() }
   }
