@@ -3,7 +3,7 @@ import sim
 import system { FakeDisk }
 import tasks
 import ./core_clock { CoreClock }
-import ./draft
+import ./output_file
 import ./model { Grid, Sample }
 import ./raster_file
 import ./samples { earlier_output, infinity, minus_infinity, sample_grid, twenty }
@@ -16,7 +16,7 @@ fn fill(out: Draft, cuts: Cuts) -> List<LevelTime> {
   raster_file.with_open("raster", source => write_pyramid(source, out, cuts))
 }
 
-fn build_with(cuts: Cuts) { _ = draft.save("pyramid", out => fill(out, cuts)) }
+fn build_with(cuts: Cuts) { _ = output_file.save("pyramid", out => fill(out, cuts)) }
 
 const three_bands = Cuts { band_levels: 4, strip_pairs: 4, block_size: 32 }
 
@@ -186,7 +186,7 @@ fn change_raster(change: Change) {
 test "a raster that changes before or after its bands are read fails the build" {
   (change, is_before) = (each(Change.all), each(true, false))
   _ = save_tall_grid()
-  expect draft.save("pyramid", out => raster_file.with_open("raster", source => {
+  expect output_file.save("pyramid", out => raster_file.with_open("raster", source => {
     if is_before { change_raster(change) }
     _ = write_pyramid(source, out, three_bands)
     if not is_before { change_raster(change) }
@@ -212,7 +212,7 @@ test "whatever fails while several bands are built, the output is the old one or
   left_out = each<List<sim.FaultKind>>([:crash], all_but_crashes)
   pyramid = save_tall_grid().pyramid_file()
   sim.with_crashes(() => {
-    _ = draft.save(
+    _ = output_file.save(
       "pyramid",
       out => simulate(except: left_out, () => fill(out, three_bands)),
     ) catch _ {
@@ -240,7 +240,7 @@ test "whatever fails in a whole build of several bands, the output is the old on
 // Returns each level's time in milliseconds.
 fn times_of(width: model.SmallSide, height: model.SmallSide, cuts: Cuts) -> List<Int> {
   io.save("raster", sample_grid(width, height).raster_file())
-  times = draft.save("pyramid", out => fill(out, cuts))
+  times = output_file.save("pyramid", out => fill(out, cuts))
   expect times.map(level => level.shape) == Shape { width, height }.coarser()
   times.map(level => level.time.ms())
 }

@@ -1,12 +1,13 @@
 import system { FakeDisk }
 import ./samples { earlier_output }
+import ./output_file
 
 with Fs, Disk, FileInfo, FileControl = FakeDisk.new()
 
 // Each job writes its number at that offset, and later jobs are quicker. Returns the outcomes'
 // times.
 fn save_numbers(count: u8, failing: Int? = none) -> List<Duration> {
-  draft
+  output_file
     .save("out", out => run(count, out, job => {
       time = 15ms * (count - job)
       _ = tasks.sleep(time)
@@ -40,7 +41,7 @@ test "a job that fails stops the rest, and the syncing" {
 
 test "the first job's refusal wins, though a later one comes sooner, and no more jobs start" {
   simulate(only: [], () => {
-    expect draft.save("out", out => run(300, out, job => {
+    expect output_file.save("out", out => run(300, out, job => {
       if job == 299 { panic("it started after a refusal") }
       _ = tasks.sleep(if job == 0 { 100ms } else { 15ms })
       if job <= 1 { fail BadRaster.infinite_cell(0, job) }

@@ -5,7 +5,7 @@ import sockets
 import system
 import ./ascii_grid
 import ./build
-import ./draft
+import ./output_file
 import ./estimate
 import ./export
 import ./layout
@@ -27,11 +27,11 @@ const time_to_stop = 60s
 
 fn build_file(raster: Path, pyramid: Path) {
   // A path that can't be looked up is reported when it's opened, and the output's turn comes first.
-  // That can't cost the raster, since `draft.save` replaces no raster at all.
+  // That can't cost the raster, since `output_file.save` replaces no raster at all.
   is_own_raster = io.is_same_file(raster, pyramid) catch _ { false }
   if is_own_raster { fail OutputIsInput {} }
   start = Clock.monotonic()
-  times = draft.save(pyramid, out => {
+  times = output_file.save(pyramid, out => {
     raster_file.with_open(raster, source => {
       build.write_pyramid(source, out, build.Cuts(source.shape, cores.count()))
     })
@@ -61,10 +61,10 @@ fn run(command: Command) -> u8 {
   } catch e {
     return match e {
       OutputIsInput(_) => report_error(2, "the pyramid would overwrite its own raster")
-      draft.NotAPyramid(output) => {
+      output_file.NotAPyramid(output) => {
         report_error(2, "{output.name} isn't a pyramid, so it won't be replaced")
       }
-      draft.TakenByLink(output) => {
+      output_file.TakenByLink(output) => {
         report_error(2, "{output.name} became a link during the build, so it won't be replaced")
       }
       layout.BadRaster(problem) => report_error(1, "bad raster: {problem}")
