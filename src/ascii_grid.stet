@@ -38,8 +38,6 @@ pub data AsciiGrid { raster: Shape, level: Place, cells: Window, ground: Ground,
 data Frame { west: MapNumber, south: MapNumber, side: MapNumber }
 
 fn AsciiGrid.frame(self) -> Frame {
-  require 1 <= @level.number <= 32
-
   // A GIS counts cells from that corner. Each line between them falls where the raster's line does.
   spec span = 1 << @level.number
   claim every x: Int {
@@ -75,8 +73,6 @@ pub fn AsciiGrid.header(self) -> Text {
 
 // Whether this cell may be at (x, y) in the level, and isn't damaged.
 pub spec fn AsciiGrid.allows(self, x: Int, y: Int, cell: Cell) -> Bool {
-  require 1 <= @level.number <= 32
-
   cell.is_sound()
     and not cell.is_infinite()
     and (cell.is_nan() or cell.coverage <= @raster.area_beneath(x, y, 1 << @level.number))
@@ -84,7 +80,6 @@ pub spec fn AsciiGrid.allows(self, x: Int, y: Int, cell: Cell) -> Bool {
 
 // Fails at the first damaged cell of a part of row y, which begins at column `left`.
 pub fn AsciiGrid.check_row(self, left: Size, y: Size, row: Row) fails BadPyramid {
-  require 1 <= @level.number <= 32
   claim succeeds == every x in left..left + row.width() { @allows(x, y, row.cell(x - left)) }
   claim if fails BadPyramid.damaged_cell(number, column, named_row) {
     number == @level.number
@@ -110,8 +105,6 @@ fn is_damaged(cell: Cell, beneath: i128) -> Bool {
 
 // Whether this cell at (x, y) has readings and isn't hidden, yet its number is the nodata value.
 spec fn AsciiGrid.would_lose(self, x: Int, y: Int, cell: Cell) -> Bool {
-  require 1 <= @level.number <= 32
-
   cell.coverage > 0
     and 100 * cell.coverage >= @style.min_cover * @raster.area_beneath(x, y, 1 << @level.number)
     and if @style.has_counts {
@@ -123,7 +116,6 @@ spec fn AsciiGrid.would_lose(self, x: Int, y: Int, cell: Cell) -> Bool {
 
 // Looks in a part of row y, which begins at column `left`.
 pub inline fn AsciiGrid.first_clash(self, left: Size, y: Size, row: Row) -> Clash? {
-  require 1 <= @level.number <= 32
   proved require every x in left..left + row.width() { @allows(x, y, row.cell(x - left)) }
   claim match result {
     none => every x in left..left + row.width() { not @would_lose(x, y, row.cell(x - left)) }
@@ -161,8 +153,6 @@ pub inline fn AsciiGrid.first_clash(self, left: Size, y: Size, row: Row) -> Clas
 
 // Adds a part of row y, which begins at column `left`, unless it's damaged or has a clash.
 pub fn AsciiGrid.add_row(self, edit text: Text, left: Size, y: Size, row: Row) {
-  require 1 <= @level.number <= 32
-
   // No reading that's printed can be mistaken for a hole.
   claim if succeeds {
     every x in left..left + row.width() {

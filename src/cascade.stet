@@ -30,7 +30,7 @@ type Stage {
   claim 0 <= @rows_taken <= @rows_filled
   claim @at + @taken == @place.offset_of(@rows_taken)
   claim @at + @filled == @place.offset_of(@rows_filled)
-  claim @place.number >= 1 and @taken <= @filled <= @buffer.size
+  claim @taken <= @filled <= @buffer.size
   claim can_halve_bytes(@buffer[@taken..@filled], @place.shape.width, @place.number)
 
 pub type Cascade { stages: List<Stage> }
@@ -63,8 +63,6 @@ pub fn Cascade.new(places: [Place], top: Size, block_size: BlockSize) -> Cascade
 }
 
 fn Stage.new(place: Place, top: Size, block_size: BlockSize) -> Stage {
-  proved require place.number >= 1
-
   Stage {
     place,
     block_size,

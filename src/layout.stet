@@ -1,7 +1,7 @@
 // The two file layouts, which README.md describes. Every number is little-endian.
 import ./level
 import ./rows { Counts }
-import ./shape { Shape, Side }
+import ./shape { LevelNumber, Shape, Side }
 
 pub const header_size = 12
 
@@ -162,12 +162,12 @@ pub fn counts_of(number: Int) -> Counts {
 }
 
 // Where a level's rows are in a pyramid's file. Its header comes just before them.
-pub data Place { number: Int, shape: Shape, start: Size }
+pub data Place { number: LevelNumber, shape: Shape, start: Size }
 
 pub fn Place.row_size(self) -> Size { level.row_size(@shape.width, counts_of(@number)) }
 
 pub fn Place.row_start(self, y: Size) -> Size {
-  claim if @number >= 1 { result == @offset_of(y) }
+  claim result == @offset_of(y)
 
   @start + y * @row_size()
 }
@@ -203,8 +203,7 @@ pub spec fn Place.is_below(self, next: Place) -> Bool {
 }
 
 pub spec fn are_stacked(levels: [Place]) -> Bool {
-  (every place in levels { place.number >= 1 })
-    and every i in 1..levels.size { levels[i - 1].is_below(levels[i]) }
+  every i in 1..levels.size { levels[i - 1].is_below(levels[i]) }
 }
 
 // Whether these are the first levels above a raster of this shape.

@@ -38,7 +38,7 @@ pub proof fn no_level_has_an_infinity(levels: [Level], number: Int) {
 pub proof fn no_cell_is_damaged(levels: [Level], grid: AsciiGrid, x: Int, y: Int) {
   spec number = grid.level.number
 
-  require 1 <= number < levels.size, number <= 32, grid.raster == levels[0].shape
+  require number < levels.size, grid.raster == levels[0].shape
   require levels[0].kind is :implied, levels[0].has_no_infinity()
   require every i in 1..levels.size { levels[i - 1].halves_to(levels[i]) }
   require 0 <= x < levels[number].shape.width, 0 <= y < levels[number].shape.height

@@ -3,6 +3,9 @@
 // A file's header has 32 bits for each side.
 pub type Side = Int where 1 <= it <= 0xffff_ffff
 
+// The first level above the raster is number 1, and 32 halvings bring any side down to 1.
+pub type LevelNumber = Int where 1 <= it <= 32
+
 pub data Shape { width: Side, height: Side }
 
 Shape is Shown {
@@ -44,8 +47,7 @@ pub spec fn Shape.area_beneath(self, x: Int, y: Int, span: Int) -> Int {
 }
 
 // How many cells of a raster of this shape lie beneath cell (x, y) of level `number`.
-pub fn Shape.cells_beneath(self, number: Int, x: Size, y: Size) -> i128 {
-  require 1 <= number <= 32
+pub fn Shape.cells_beneath(self, number: LevelNumber, x: Size, y: Size) -> i128 {
   claim result == @area_beneath(x, y, 1 << number)
 
   span = 1 << number

@@ -1,5 +1,5 @@
 // A rectangle of the cells of a raster, or of one level.
-import ./shape { Shape }
+import ./shape { LevelNumber, Shape }
 
 pub type Edge = Int where 0 <= it <= 0xffff_ffff
 
@@ -22,8 +22,7 @@ pub spec fn Window.is_beneath(self, x: Int, y: Int, span: Int) -> Bool {
 pub spec fn Window.has(self, x: Int, y: Int) -> Bool { @left <= x < @right and @top <= y < @bottom }
 
 // The cells of level `number` that have any of this window of the raster beneath them.
-pub fn Window.above(self, number: Int) -> Window {
-  require 1 <= number <= 32
+pub fn Window.above(self, number: LevelNumber) -> Window {
   claim every x: Int {
     every y: Int { result.has(x, y) == @is_beneath(x, y, 1 << number) }
   }
@@ -41,9 +40,9 @@ pub spec fn Window.is_within(self, most: Int) -> Bool {
 }
 
 // The first level that has at most this many columns, and as many rows, over the window.
-pub fn Window.finest_level_within(self, most: Int) -> Int {
+pub fn Window.finest_level_within(self, most: Int) -> LevelNumber {
   require most >= 1
-  claim 1 <= result <= 32 and @above(result).is_within(most)
+  claim @above(result).is_within(most)
   claim every finer in 1..result { not @above(finer).is_within(most) }
 
   var number = 1
