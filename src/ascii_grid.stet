@@ -17,17 +17,18 @@ pub data Ground { west: MapNumber, north: MapNumber, side: MapNumber }
 pub type Percent = Int where 0 <= it <= 100
 
 // What's printed of each cell.
-pub data Style { has_counts: Bool = false, min_cover: Percent = 0, no_data: NoData = no_data.usual }
+pub data Style { has_counts: Bool = false, min_cover: Percent = 0, marker: NoData = no_data.usual }
 
-type Entry = no_data | mean(F16) | count(Int)
+// A blank is printed as the marker.
+type Entry = blank | mean(F16) | count(Int)
 
 // A cell that has readings, but would be printed as the nodata value.
-pub data Clash { level: Int, column: Int, row: Int, no_data: Int }
+pub data Clash { level: Int, column: Int, row: Int, value: Int }
 
 Clash is Shown {
   fn text(self) -> Text {
     cell = "the cell at column {@column}, row {@row} of level {@level}"
-    "{cell} is {@no_data}, and would be mistaken for a hole; choose another --nodata"
+    "{cell} is {@value}, and would be mistaken for a hole; choose another --nodata"
   }
 }
 
@@ -66,7 +67,7 @@ pub fn AsciiGrid.header(self) -> Text {
     xllcorner {west}
     yllcorner {south}
     cellsize {side}
-    NODATA_value {@style.no_data}
+    NODATA_value {@style.marker}
 
     """
 }
@@ -108,9 +109,9 @@ spec fn AsciiGrid.would_lose(self, x: Int, y: Int, cell: Cell) -> Bool {
   cell.coverage > 0
     and 100 * cell.coverage >= @style.min_cover * @raster.area_beneath(x, y, 1 << @level.number)
     and if @style.has_counts {
-      cell.coverage == @style.no_data.value
+      cell.coverage == @style.marker.value
     } else {
-      F64(cell.mean.to_f32()) == F64(@style.no_data.value)
+      F64(cell.mean.to_f32()) == F64(@style.marker.value)
     }
 }
 
@@ -127,11 +128,11 @@ pub inline fn AsciiGrid.first_clash(self, left: Size, y: Size, row: Row) -> Clas
   }
 
   // An export that doesn't choose its nodata value is never refused for it.
-  claim if @style.no_data.value == -99999 { result is none }
+  claim if @style.marker.value == -99999 { result is none }
 
   if not @style.can_clash() {
     prove every x in left..left + row.width() { not @would_lose(x, y, row.cell(x - left)) } by {
-      only_small_values_are_means(row.cell(x - left).mean, @style.no_data.value)
+      only_small_values_are_means(row.cell(x - left).mean, @style.marker.value)
     }
 
     return none
@@ -143,7 +144,7 @@ pub inline fn AsciiGrid.first_clash(self, left: Size, y: Size, row: Row) -> Clas
         level: @level.number,
         column: left + index,
         row: y,
-        no_data: @style.no_data.value,
+        value: @style.marker.value,
       }
     }
   }
@@ -157,9 +158,9 @@ pub fn AsciiGrid.add_row(self, edit text: Text, left: Size, y: Size, row: Row) {
   claim if succeeds {
     every x in left..left + row.width() {
       match @style.entry(row.cell(x - left), @raster.cells_beneath(@level.number, x, y)) {
-        :no_data => true
-        :mean(mean) => F64(mean.to_f32()) != F64(@style.no_data.value)
-        :count(count) => row.cell(x - left).is_nan() or count != @style.no_data.value
+        :blank => true
+        :mean(mean) => F64(mean.to_f32()) != F64(@style.marker.value)
+        :count(count) => row.cell(x - left).is_nan() or count != @style.marker.value
       }
     }
   }
@@ -168,7 +169,7 @@ pub fn AsciiGrid.add_row(self, edit text: Text, left: Size, y: Size, row: Row) {
   if @first_clash(left, y, row) is some(clash) { fail clash }
   for index in 0..row.width() {
     match @style.entry(row.cell(index), @raster.cells_beneath(@level.number, left + index, y)) {
-      :no_data => text.add(@style.no_data.word)
+      :blank => text.add(@style.marker.word)
       :mean(reading) => decimals.add_reading(edit text, reading)
       :count(count) => text.add_int(count)
     }
@@ -181,7 +182,7 @@ fn Style.entry(self, cell: Cell, beneath: i128) -> Entry {
   spec is_thin = 100 * cell.coverage < @min_cover * beneath
   claim if cell.is_sound() {
     match result {
-      :no_data => is_thin or (cell.is_nan() and not @has_counts)
+      :blank => is_thin or (cell.is_nan() and not @has_counts)
       :mean(mean) => mean == cell.mean and not (is_thin or cell.is_nan() or @has_counts)
       :count(count) => count == cell.coverage and @has_counts and not is_thin
     }
@@ -189,12 +190,12 @@ fn Style.entry(self, cell: Cell, beneath: i128) -> Entry {
 
   // A reading is never lost unless that's asked for, nor if every cell beneath it is real.
   claim if cell.coverage > 0 and (@min_cover == 0 or cell.coverage == beneath) {
-    result is not :no_data
+    result is not :blank
   }
 
-  if i128(cell.coverage) * 100 < beneath * @min_cover { return :no_data }
+  if i128(cell.coverage) * 100 < beneath * @min_cover { return :blank }
   if @has_counts { return :count(cell.coverage) }
-  if cell.coverage == 0 { :no_data } else { :mean(cell.mean) }
+  if cell.coverage == 0 { :blank } else { :mean(cell.mean) }
 }
 
 proof fn only_small_values_are_means(mean: F16, value: i32) {
@@ -204,14 +205,14 @@ proof fn only_small_values_are_means(mean: F16, value: i32) {
 }
 
 fn Style.can_clash(self) -> Bool {
-  if @has_counts { @no_data.value > 0 } else { Int(@no_data.value).abs() <= largest_half_float }
+  if @has_counts { @marker.value > 0 } else { Int(@marker.value).abs() <= largest_half_float }
 }
 
 // A hole's count of 0 may be the nodata value, since it is a hole.
 fn Style.clashes(self, cell: Cell, beneath: i128) -> Bool {
   match @entry(cell, beneath) {
-    :no_data => false
-    :mean(reading) => F64(reading.to_f32()) == F64(@no_data.value)
-    :count(count) => count > 0 and count == @no_data.value
+    :blank => false
+    :mean(reading) => F64(reading.to_f32()) == F64(@marker.value)
+    :count(count) => count > 0 and count == @marker.value
   }
 }

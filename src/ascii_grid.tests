@@ -64,10 +64,10 @@ test "a hole's count is 0, unless it's hidden" {
 }
 
 test "a hole and a hidden cell are printed as the chosen nodata value" {
-  expect corner_text(nan, 0, Style { no_data: NoData(-9999) }) == "-9999\n"
-  expect corner_text(ten, 3, Style { min_cover: 21, no_data: NoData(10) }) == "10\n"
-  expect corner_text(ten, 3, Style { has_counts: true, min_cover: 21, no_data: NoData(3) }) == "3\n"
-  expect corner_text(nan, 0, Style { has_counts: true, no_data: NoData(each<i32>(0, 7)) }) == "0\n"
+  expect corner_text(nan, 0, Style { marker: NoData(-9999) }) == "-9999\n"
+  expect corner_text(ten, 3, Style { min_cover: 21, marker: NoData(10) }) == "10\n"
+  expect corner_text(ten, 3, Style { has_counts: true, min_cover: 21, marker: NoData(3) }) == "3\n"
+  expect corner_text(nan, 0, Style { has_counts: true, marker: NoData(each<i32>(0, 7)) }) == "0\n"
 }
 
 test "a reading is never printed as the nodata value" {
@@ -79,29 +79,31 @@ test "a reading is never printed as the nodata value" {
     (0x7bff, 65504),
     (0xfbff, -65504),
   )
-  expect corner_text(mean, 3, Style {
-    min_cover: each(0, 20),
-    no_data: NoData(value),
-  }) fails Clash { level: 4, column: 1, row: 1, .. }
-
-  expect corner_text(mean, 3, Style { has_counts: true, no_data: NoData(value) }) == "3\n"
-}
-
-test "a count of readings is never printed as the nodata value" {
-  expect corner_text(ten, 3, Style { has_counts: true, no_data: NoData(3) }) fails Clash {
+  expect corner_text(mean, 3, Style { min_cover: each(0, 20), marker: NoData(value) }) fails Clash {
     level: 4,
     column: 1,
     row: 1,
-    no_data: 3,
+    ..,
   }
 
-  expect corner_text(ten, 3, Style { no_data: NoData(3) }) == "10\n"
+  expect corner_text(mean, 3, Style { has_counts: true, marker: NoData(value) }) == "3\n"
+}
+
+test "a count of readings is never printed as the nodata value" {
+  expect corner_text(ten, 3, Style { has_counts: true, marker: NoData(3) }) fails Clash {
+    level: 4,
+    column: 1,
+    row: 1,
+    value: 3,
+  }
+
+  expect corner_text(ten, 3, Style { marker: NoData(3) }) == "10\n"
 }
 
 test "a reading that's only near the nodata value is printed" {
-  expect corner_text(0xf0e2, 1, Style { no_data: NoData(-9999) }) == "-10000\n"
-  expect corner_text(0x0001, 1, Style { no_data: NoData(0) }) == "0.000000059604644775390625\n"
-  expect corner_text(ten, 1, Style { no_data: NoData(-10) }) == "10\n"
+  expect corner_text(0xf0e2, 1, Style { marker: NoData(-9999) }) == "-10000\n"
+  expect corner_text(0x0001, 1, Style { marker: NoData(0) }) == "0.000000059604644775390625\n"
+  expect corner_text(ten, 1, Style { marker: NoData(-10) }) == "10\n"
 }
 
 test "the largest cell on the largest scale is still placed exactly" {

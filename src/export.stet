@@ -76,7 +76,7 @@ fn choose_grid(raster: Shape, places: [Place], options: Options) -> AsciiGrid fa
   claim succeeds == (has_level and window_of(raster, options.window) is not none)
   claim if succeeds {
     result.raster == raster
-      and result.style.no_data == options.nodata
+      and result.style.marker == options.nodata
       and places.has(result.level)
       and window_of(raster, options.window) is some(window)
       and result.cells == window.above(result.level.number)
@@ -92,11 +92,7 @@ fn choose_grid(raster: Shape, places: [Place], options: Options) -> AsciiGrid fa
   window = window_of(raster, options.window) else fail :window(raster)
   if options.fit is some(most) { number = window.finest_level_within(most) }
   ground = ground_of(options.place) else panic("a Placement has been checked")
-  style = Style {
-    has_counts: options.counts,
-    min_cover: options.min_cover,
-    no_data: options.nodata,
-  }
+  style = Style { has_counts: options.counts, min_cover: options.min_cover, marker: options.nodata }
 
   AsciiGrid { raster, level: places[number - 1], cells: window.above(number), ground, style }
 }

@@ -42,7 +42,7 @@ test "the first clash is named, and nothing is printed" (sample: Sample, patch: 
     place: [0, 0, 1],
     min_cover: each(0, 50),
     has_counts: each(false, true),
-    no_data: each(0, 1),
+    nodata: each(0, 1),
   }
 
   expect_as_model(grid, request, 1 + patch % 20)

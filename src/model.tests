@@ -169,7 +169,7 @@ pub data Request {
   place: [i128; 3],
   min_cover: Percent,
   has_counts: Bool,
-  no_data: Int? = none,
+  nodata: Int? = none,
 }
 
 pub type Choice = level(Int) | fit(Int)
@@ -187,7 +187,7 @@ pub fn Request.arguments(self) -> Text {
     "--min-cover {@min_cover}{if @has_counts { " --counts" } else { "" }}",
   ]
 
-  if @no_data is some(value) { words.push("--nodata {value}") }
+  if @nodata is some(value) { words.push("--nodata {value}") }
   words.join(" ")
 }
 
@@ -200,7 +200,7 @@ pub data DrawnRequest {
   scale: u8,
   min_cover: Percent,
   has_counts: Bool,
-  no_data: DrawnNoData,
+  nodata: DrawnNoData,
 }
 
 // A likely value is one that a sample's means or counts often have.
@@ -219,7 +219,7 @@ pub fn DrawnRequest.on(self, grid: Grid) -> Request {
     place: [@place[0] * scale, @place[1] * scale, (Int(@place[2]).abs() + 1) * scale],
     min_cover: @min_cover,
     has_counts: @has_counts,
-    no_data: match @no_data {
+    nodata: match @nodata {
       :default => none
       :likely(index) => likely_values[index % likely_values.size]
       :other(value) => Int(value) % 1_000_000_000
@@ -250,11 +250,11 @@ fn Request.level_number(self) -> Int {
 }
 
 // The first cell that has readings, and would be printed just as a hole is.
-pub data Mistaken { column: Int, row: Int, level: Int, no_data: Int }
+pub data Mistaken { column: Int, row: Int, level: Int, nodata: Int }
 
 // What an export of this raster's pyramid prints.
 pub fn Grid.exported(self, request: Request) -> Text {
-  no_data = request.no_data else -99999
+  nodata = request.nodata else -99999
   (column, row, width, height) = request.window
   number = request.level_number()
   (level, side) = (pyramid(self)[number - 1], request.place[2] * 2.pow(number))
@@ -265,20 +265,20 @@ pub fn Grid.exported(self, request: Request) -> Text {
     "xllcorner {decimal_text(request.place[0] + columns[0] * side, 18)}",
     "yllcorner {decimal_text(request.place[1] - (rows[0] + rows.size) * side, 18)}",
     "cellsize {decimal_text(side, 18)}",
-    "NODATA_value {no_data}",
+    "NODATA_value {nodata}",
   ]
 
   for y in rows {
     values: List<Text> = columns.map(x => {
       index = y * level.grid.width + x
       (bits, count) = (level.grid.cells[index], level.coverage[index])
-      if 100 * count < request.min_cover * @square(x, y, 2.pow(number)).size { return "{no_data}" }
+      if 100 * count < request.min_cover * @square(x, y, 2.pow(number)).size { return "{nodata}" }
       if is_nan(bits) {
-        return if request.has_counts { "0" } else { "{no_data}" }
+        return if request.has_counts { "0" } else { "{nodata}" }
       }
 
       text: Text = if request.has_counts { "{count}" } else { reading_text(bits) }
-      if text == "{no_data}" { fail Mistaken { column: x, row: y, level: number, no_data } }
+      if text == "{nodata}" { fail Mistaken { column: x, row: y, level: number, nodata } }
       text
     })
 

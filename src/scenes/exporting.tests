@@ -30,7 +30,7 @@ test "an export of a build's pyramid matches the model's" (
     write_file("in", grid.raster_file())
     expect run_command("build in out").exit_code == 0
     expected = (CommandResult { stdout: grid.exported(request) }) catch cell {
-      clash_at(cell.column, cell.row, cell.level, cell.no_data)
+      clash_at(cell.column, cell.row, cell.level, cell.nodata)
     }
 
     expect run_command("export out {request.arguments()}") == expected

@@ -34,9 +34,9 @@ pub fn damaged_at(column: Int, row: Int, level: Int) -> CommandResult {
   refusal(1, "bad pyramid: the cell at column {column}, row {row} of level {level} is damaged")
 }
 
-pub fn clash_at(column: Int, row: Int, level: Int, no_data: Int) -> CommandResult {
+pub fn clash_at(column: Int, row: Int, level: Int, nodata: Int) -> CommandResult {
   cell = "the cell at column {column}, row {row} of level {level}"
-  refusal(2, "{cell} is {no_data}, and would be mistaken for a hole; choose another --nodata")
+  refusal(2, "{cell} is {nodata}, and would be mistaken for a hole; choose another --nodata")
 }
 
 // The pyramid of an 11 x 7 raster.
