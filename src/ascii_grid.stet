@@ -2,6 +2,7 @@
 import half { F16 }
 import ./cell { Cell }
 import ./decimals { MapNumber }
+import ./ground { Ground }
 import ./layout { BadPyramid, Place }
 import ./no_data { NoData }
 import ./proofs/rounding
@@ -10,9 +11,6 @@ import ./shape { Shape }
 import ./window { Window }
 
 const largest_half_float = 65504
-
-// The map coordinates of the raster's top left corner, and the side of its cells.
-pub data Ground { west: MapNumber, north: MapNumber, side: MapNumber }
 
 pub type Percent = Int where 0 <= it <= 100
 

@@ -23,6 +23,9 @@ const units_in_one = 1_000_000_000_000_000_000
 // A coordinate or a length on the map, in units of 10^-18.
 pub data MapNumber { units: i128 }
 
+pub const zero = MapNumber { units: 0 }
+pub const one = MapNumber { units: units_in_one }
+
 pub MapNumber is Shown {
   fn text(self) -> Text {
     sign = if @units < 0 { "-" } else { "" }

@@ -2,8 +2,8 @@
 import cli
 import cores
 import io
-import ./ascii_grid { AsciiGrid, Clash, Ground, Percent, Style }
-import ./decimals { MapNumber }
+import ./ascii_grid { AsciiGrid, Clash, Percent, Style }
+import ./ground { Ground }
 import ./layout { BadPyramid, Place }
 import ./no_data { NoData }
 import ./pyramid_file { PyramidFile }
@@ -14,7 +14,7 @@ pub data Options {
   level: Int?,  // the level, numbered as in a build's report
   fit: Fit?,  // or the finest level whose export has at most N columns and N rows
   window: Area?,  // a part of the raster, in its own cells, from 0 at the top left
-  place: Placement = ("0", "0", "1"),  // the raster's top left corner, and its cells' side
+  ground: Ground = ground.at_origin,  // the raster's top left corner, and its cells' side
   min_cover: Percent = 0,  // hide a cell if less of the raster beneath it than this is real
   counts: Bool,  // print counts in place of means
   // a whole number to mark holes and hidden cells, which no printed reading may equal
@@ -25,23 +25,13 @@ pub Options is cli.Cli {
   level as "--level N",
   fit as "--fit N",
   window as "--window COLUMN ROW WIDTH HEIGHT",
-  place as "--place WEST NORTH SIZE",
+  ground as "--place WEST NORTH SIZE",
   min_cover as "--min-cover PERCENT",
   nodata as "--nodata VALUE"
 }
 
 type Fit = Int where it >= 1, "has to be at least 1"
 type Area = (Int, Int, Int, Int) where it.2 >= 1 and it.3 >= 1, "can't be empty"
-
-type Placement = (Text, Text, Text)
-  where ground_of(it) is not none,
-    "takes decimals of up to 9 digits and 18 places, and a SIZE above 0"
-
-fn ground_of(words: (Text, Text, Text)) -> Ground? {
-  (west, north) = (try MapNumber.parse(words.0), try MapNumber.parse(words.1))
-  side = try MapNumber.parse(words.2)
-  if side.units > 0 { Ground { west, north, side } } else { none }
-}
 
 // What the options ask for that the pyramid doesn't have.
 pub type Missing = level(number: Int) | window(raster: Shape)
@@ -76,6 +66,7 @@ fn choose_grid(raster: Shape, places: [Place], options: Options) -> AsciiGrid fa
   claim succeeds == (has_level and window_of(raster, options.window) is not none)
   claim if succeeds {
     result.raster == raster
+      and result.ground == options.ground
       and result.style.marker == options.nodata
       and places.has(result.level)
       and window_of(raster, options.window) is some(window)
@@ -91,10 +82,15 @@ fn choose_grid(raster: Shape, places: [Place], options: Options) -> AsciiGrid fa
   if not (1 <= number <= places.size) { fail :level(number) }
   window = window_of(raster, options.window) else fail :window(raster)
   if options.fit is some(most) { number = window.finest_level_within(most) }
-  ground = ground_of(options.place) else panic("a Placement has been checked")
   style = Style { has_counts: options.counts, min_cover: options.min_cover, marker: options.nodata }
 
-  AsciiGrid { raster, level: places[number - 1], cells: window.above(number), ground, style }
+  AsciiGrid {
+    raster,
+    level: places[number - 1],
+    cells: window.above(number),
+    ground: options.ground,
+    style,
+  }
 }
 
 // Returns none unless the area is wholly inside the raster.
