@@ -1,5 +1,11 @@
-import ./layout
+import ./flaws { Clash }
+import ./ground { Ground }
+import ./layout { BadPyramid }
+import ./no_data { NoData }
 import ./samples { infinity, minus_32768, minus_infinity, nan, ten }
+import ./shape { Shape }
+import ./style { Style }
+import ./window { Window }
 
 fn ground_at(west: i128, north: i128, side: i128) -> Ground {
   Ground {
@@ -13,7 +19,7 @@ fn ground_at(west: i128, north: i128, side: i128) -> Ground {
 fn corner_text(mean: u16, count: u64, style: Style = Style {}) -> Text {
   raster = Shape { width: 19, height: 21 }
   level = layout.places(raster)[3]
-  grid = AsciiGrid {
+  selection = Selection {
     raster,
     level,
     cells: Window.whole(level.shape),
@@ -23,7 +29,7 @@ fn corner_text(mean: u16, count: u64, style: Style = Style {}) -> Text {
 
   (means, counts) = (mean.le_bytes(), count.le_bytes())
   var text = ""
-  grid.add_row(edit text, 1, 1, Row { kind: :wide, means, counts })
+  add_row(edit text, selection, 1, 1, Row { kind: :wide, means, counts })
   text
 }
 
@@ -110,8 +116,8 @@ test "the largest cell on the largest scale is still placed exactly" {
   (raster, most) = (Shape { width: 1, height: 0xffff_ffff }, i128(10.pow(18)) * 10.pow(9) - 1)
   level = layout.places(raster)[31]
   ground = ground_at(most, -most, most)
-  grid = AsciiGrid { raster, level, cells: Window.whole(level.shape), ground, style: Style {} }
-  expect grid.header().lines()[2..5] == [
+  selection = Selection { raster, level, cells: Window.whole(level.shape), ground, style: Style {} }
+  expect header(selection).lines()[2..5] == [
     "xllcorner 999999999.999999999999999999",
     "yllcorner -4294967296999999999.999999995705032703",
     "cellsize 4294967295999999999.999999995705032704",

@@ -2,12 +2,15 @@
 import cli
 import cores
 import io
-import ./ascii_grid { AsciiGrid, Clash, Percent, Style }
+import ./ascii_grid
+import ./flaws { Clash }
 import ./ground { Ground }
-import ./layout { BadPyramid, Place }
+import ./layout { Place }
 import ./no_data { NoData }
 import ./pyramid_file { PyramidFile }
+import ./selection { Selection }
 import ./shape { Shape }
+import ./style { Percent, Style }
 import ./window { Window }
 
 pub data Options {
@@ -54,11 +57,11 @@ pub fn print(path: Path, options: Options) {
   claim never uses files except [files.read]
 
   pyramid_file.with_open(path, source => {
-    print_grid(source, choose_grid(source.raster, source.places, options), patch_cells)
+    print_grid(source, select(source.raster, source.places, options), patch_cells)
   })
 }
 
-fn choose_grid(raster: Shape, places: [Place], options: Options) -> AsciiGrid fails Missing {
+fn select(raster: Shape, places: [Place], options: Options) -> Selection fails Missing {
   proved require layout.are_above(places, raster)
 
   spec has_level = any place in places { options.level is none or options.level == place.number }
@@ -84,7 +87,7 @@ fn choose_grid(raster: Shape, places: [Place], options: Options) -> AsciiGrid fa
   if options.fit is some(most) { number = window.finest_level_within(most) }
   style = Style { has_counts: options.counts, min_cover: options.min_cover, marker: options.nodata }
 
-  AsciiGrid {
+  Selection {
     raster,
     level: places[number - 1],
     cells: window.above(number),
@@ -113,45 +116,37 @@ fn window_of(raster: Shape, area: Area?) -> Window? {
   Window { left, top, right: left + width, bottom: top + height }
 }
 
-type Flaw = damage(BadPyramid) | clash(Clash)
-
 // The cells are read twice, since a flaw in the last has to stop the first from being printed.
-fn print_grid(source: PyramidFile, grid: AsciiGrid, patch_size: Size) {
-  batch_size = patches_per_batch * patch_size
-  var first_clash: Clash? = none
-  grid.cells.each_patch(batch_size, batch => {
-    for flaw in cores.map(batch.patches(patch_size), patch => flaw_in(source, grid, patch)) {
-      if flaw is some(:damage(damage)) { fail damage }
-      if flaw is some(:clash(clash)) { first_clash = first_clash else clash }
-    }
-  })
-
-  // Damage anywhere comes first, since no other nodata value would help.
-  if first_clash is some(clash) { fail clash }
-  io.write_stdout(grid.header())
-  grid.cells.each_patch(batch_size, batch => {
-    for text in cores.map(batch.patches(patch_size), patch => text_of(source, grid, patch)) {
+fn print_grid(source: PyramidFile, selection: Selection, patch_size: Size) {
+  refuse_flaws(source, selection, patch_size)
+  io.write_stdout(ascii_grid.header(selection))
+  selection.cells.each_patch(patches_per_batch * patch_size, batch => {
+    for text in cores.map(batch.patches(patch_size), patch => text_of(source, selection, patch)) {
       io.write_stdout(text)
     }
   })
 }
 
-// Returns the patch's first damage, or else its first clash. It doesn't fail with them, since the
-// quickest core may not have the first in the file.
-fn flaw_in(source: PyramidFile, grid: AsciiGrid, patch: Window) -> Flaw? {
-  var clash: Clash? = none
-  source.each_row(grid.level, patch, (y, row) => {
-    grid.check_row(patch.left, y, row)
-    clash = clash else grid.first_clash(patch.left, y, row)
-  }) catch BadPyramid(damage) {
-    return :damage(damage)
-  }
+// Fails with the first damage, or else the first clash. Damage anywhere comes before a clash, since
+// no other nodata value would help.
+fn refuse_flaws(source: PyramidFile, selection: Selection, patch_size: Size) {
+  var first_clash: Clash? = none
+  selection.cells.each_patch(patches_per_batch * patch_size, batch => {
+    patches = batch.patches(patch_size)
+    for flaw in cores.map(patches, patch => flaws.first_in(source, selection, patch)) {
+      if flaw is some(:damage(damage)) { fail damage }
+      if flaw is some(:clash(clash)) { first_clash = first_clash else clash }
+    }
+  })
 
-  :clash(try clash)
+  if first_clash is some(clash) { fail clash }
 }
 
-fn text_of(source: PyramidFile, grid: AsciiGrid, patch: Window) -> Text {
+fn text_of(source: PyramidFile, selection: Selection, patch: Window) -> Text {
   var text = ""
-  source.each_row(grid.level, patch, (y, row) => grid.add_row(edit text, patch.left, y, row))
+  source.each_row(selection.level, patch, (y, row) => {
+    ascii_grid.add_row(edit text, selection, patch.left, y, row)
+  })
+
   text
 }

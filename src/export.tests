@@ -1,4 +1,5 @@
 import system { FakeDisk, FakeStdout }
+import ./layout { BadPyramid }
 import ./model { DrawnRequest, Sample }
 import ./samples { sample_grid }
 
@@ -8,7 +9,7 @@ fn print_in_patches(contents: [u8], arguments: Str, patch_size: Size) {
   Fs.files["pyramid"] = contents
   options = cli.parse<Options>("export", arguments.words().list())
   pyramid_file.with_open("pyramid", source => {
-    print_grid(source, choose_grid(source.raster, source.places, options), patch_size)
+    print_grid(source, select(source.raster, source.places, options), patch_size)
   })
 }
 

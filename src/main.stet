@@ -3,11 +3,11 @@ import cores
 import io
 import sockets
 import system
-import ./ascii_grid
 import ./build
 import ./output_file
 import ./estimate
 import ./export
+import ./flaws
 import ./layout
 import ./raster_file
 import ./report
@@ -70,7 +70,7 @@ fn run(command: Command) -> u8 {
       layout.BadRaster(problem) => report_error(1, "bad raster: {problem}")
       layout.BadPyramid(problem) => report_error(1, "bad pyramid: {problem}")
       export.Missing(problem) => report_error(2, "{problem}")
-      ascii_grid.Clash(clash) => report_error(2, "{clash}")
+      flaws.Clash(clash) => report_error(2, "{clash}")
       io.Error(problem) if problem.reason is :canceled => 1  // A signal needs no message.
       io.Error(problem) => report_error(1, problem.unquoted())
     }

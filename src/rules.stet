@@ -3,7 +3,8 @@
 // `Level.halve` is proved to make `halves_to` true of a level and the next. That asks nothing of a
 // block whose counts and holes disagree, so the lemmas here show that a pyramid has no such block.
 // `span` is the side of the square of original cells that lies beneath one cell.
-import ./ascii_grid { AsciiGrid }
+import ./flaws
+import ./selection { Selection }
 import ./cell { Cell }
 import ./level { Level }
 
@@ -35,15 +36,15 @@ pub proof fn no_level_has_an_infinity(levels: [Level], number: Int) {
 }
 
 // An export finds no damage in a level that was pooled from a raster with no infinite cell.
-pub proof fn no_cell_is_damaged(levels: [Level], grid: AsciiGrid, x: Int, y: Int) {
-  spec number = grid.level.number
+pub proof fn no_cell_is_damaged(levels: [Level], selection: Selection, x: Int, y: Int) {
+  spec number = selection.level.number
 
-  require number < levels.size, grid.raster == levels[0].shape
+  require number < levels.size, selection.raster == levels[0].shape
   require levels[0].kind is :implied, levels[0].has_no_infinity()
   require every i in 1..levels.size { levels[i - 1].halves_to(levels[i]) }
   require 0 <= x < levels[number].shape.width, 0 <= y < levels[number].shape.height
 
-  claim grid.allows(x, y, levels[number].cell(x, y))
+  claim flaws.allows(selection, x, y, levels[number].cell(x, y))
 
   every_level_keeps_the_rules(levels, number)
   no_level_has_an_infinity(levels, number)

@@ -47,9 +47,14 @@ pub spec fn Shape.area_beneath(self, x: Int, y: Int, span: Int) -> Int {
 }
 
 // How many cells of a raster of this shape lie beneath cell (x, y) of level `number`.
-pub fn Shape.cells_beneath(self, number: LevelNumber, x: Size, y: Size) -> i128 {
+pub fn Shape.cells_beneath(self, number: LevelNumber, x: Int, y: Int) -> i128 {
   claim result == @area_beneath(x, y, 1 << number)
 
+  i128(length_beneath(@width, number, x)) * i128(length_beneath(@height, number, y))
+}
+
+// The same along one side, where only the last cell can overhang.
+fn length_beneath(side: Side, number: LevelNumber, index: Int) -> Int {
   span = 1 << number
-  i128(min(span, @width - x * span)) * min(span, @height - y * span)
+  if index < side >> number { span } else { side - index * span }
 }
