@@ -36,6 +36,15 @@ pub Options is cli.Cli {
 type Fit = Int where it >= 1, "has to be at least 1"
 type Area = (Int, Int, Int, Int) where it.2 >= 1 and it.3 >= 1, "can't be empty"
 
+// No option may be given twice. The library's `reject_repeats` only sees to those that take a
+// value, so --counts, which takes none, is checked here. Any word after "--" is a file's name.
+pub fn refuse_repeated_counts(words: [Text]) {
+  options = words[..words.find("--") else words.size]
+  if options.count(word => word == "--counts") > 1 {
+    fail cli.invalid("pyramid", "--counts was given twice")
+  }
+}
+
 // What the options ask for that the pyramid doesn't have.
 pub type Missing = level(number: Int) | window(raster: Shape)
 

@@ -80,12 +80,8 @@ fn run(command: Command) -> u8 {
 }
 
 fn read_command() -> Command {
-  // `reject_repeats` passes over flags, and the help would say that a List of them can be repeated.
   words = Env.args().map(word => "{word}")
-  options = words[..words.find("--") else words.size]
-  if options.first() == "export" and options.count(word => word == "--counts") > 1 {
-    fail cli.invalid("pyramid", "--counts was given twice")
-  }
+  if words.first() == "export" { export.refuse_repeated_counts(words[1..]) }
 
   // An option's last value would hide a malformed one before it.
   cli.read<Command>("pyramid", reject_repeats: true)
