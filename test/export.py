@@ -6,9 +6,9 @@ import signal
 import struct
 import subprocess
 
-from model import check_export, halve, write_raster
+from model import halve, write_raster
+from tool import CORE_COUNTS, PROGRAM, check_export, with_cores
 
-PROGRAM = os.environ["PROGRAM"]
 EXPORT = [PROGRAM, "export", "pyramid", "--level", "1"]
 
 # Level 1 has every finite half float and a hole in each row, moved along by one from the last.
@@ -23,8 +23,8 @@ for nodata in [None, -9999, 65505]:
 
 
 def expect_refusal(options, exit_code, message):
-    for cores in [1, 2, 4, 64]:
-        result = subprocess.run(EXPORT + options, capture_output=True, env={**os.environ, "STET_CORES": str(cores)})
+    for cores in CORE_COUNTS:
+        result = subprocess.run(EXPORT + options, capture_output=True, env=with_cores(cores))
         assert (result.returncode, result.stdout) == (exit_code, b"")
         assert result.stderr.decode() == f"pyramid: {message}\n"
 

@@ -11,7 +11,8 @@ import shutil
 import subprocess
 import sys
 
-from model import check_export, check_pyramid, halve, write_raster
+from model import check_pyramid, halve, write_raster
+from tool import PROGRAM, check_export
 
 SIDE = 70_001
 SPACE_NEEDED = 6_000_000_000
@@ -40,8 +41,8 @@ rows = [[(0.0, 1)] * SIDE] + [marked_row(y) for y in marks]
 order = [marks.index(y) + 1 if y in marks else 0 for y in range(SIDE)]
 
 write_raster("raster", rows, order)
-subprocess.run([os.environ["PROGRAM"], "estimate", "raster"], check=True)
-subprocess.run([os.environ["PROGRAM"], "build", "raster", "pyramid"], check=True)
+subprocess.run([PROGRAM, "estimate", "raster"], check=True)
+subprocess.run([PROGRAM, "build", "raster", "pyramid"], check=True)
 assert os.path.getsize("pyramid") > 1 << 32
 mean, count = check_pyramid("pyramid", rows, order)
 assert mean > 0 and count > 1 << 32, (mean, count)

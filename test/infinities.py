@@ -6,8 +6,7 @@ import struct
 import subprocess
 
 from model import write_raster
-
-EARLIER = b"NDP1, earlier"
+from tool import CORE_COUNTS, PROGRAM, is_earlier, with_cores, write_earlier
 
 
 def check(width, height, cells):
@@ -20,23 +19,22 @@ def check(width, height, cells):
 
     row, column = min(cells)
     message = f"the cell at column {column}, row {row} is infinite; mark missing data as NaN"
-    for cores in [1, 2, 4, 64]:
+    for cores in CORE_COUNTS:
         build = subprocess.run(
-            [os.environ["PROGRAM"], "build", "raster", "pyramid"],
-            env={**os.environ, "STET_CORES": str(cores)},
+            [PROGRAM, "build", "raster", "pyramid"],
+            env=with_cores(cores),
             capture_output=True,
             text=True,
         )
         assert (build.returncode, build.stdout) == (1, ""), (cores, build)
         assert build.stderr == f"pyramid: bad raster: {message}\n", (cores, build)
-        assert open("pyramid", "rb").read() == EARLIER
+        assert is_earlier("pyramid")
         assert sorted(os.listdir()) == ["pyramid", "raster"]
 
 
 os.mkdir("work")
 os.chdir("work")
-with open("pyramid", "wb") as file:
-    file.write(EARLIER)
+write_earlier("pyramid")
 
 # Row 1,023 ends a band, so the core that has the next band finds an infinity sooner.
 check(8_193, 6_001, [(1_023, 8_192)] + [(row, 0) for row in range(1_024, 6_001)])

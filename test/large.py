@@ -9,7 +9,8 @@ import os
 import random
 import subprocess
 
-from model import check_export, check_pyramid, halve, write_raster
+from model import check_pyramid, halve, write_raster
+from tool import PROGRAM, check_export
 
 TILE = 7
 rng = random.Random(1)
@@ -24,8 +25,8 @@ def check(width, height):
     rows = [(row * (width // TILE + 1))[:width] for row in cells]
     order = [y % TILE for y in range(height)]
     write_raster("raster", rows, order)
-    subprocess.run([os.environ["PROGRAM"], "estimate", "raster"], check=True)
-    subprocess.run([os.environ["PROGRAM"], "build", "raster", "pyramid"], check=True)
+    subprocess.run([PROGRAM, "estimate", "raster"], check=True)
+    subprocess.run([PROGRAM, "build", "raster", "pyramid"], check=True)
     check_pyramid("pyramid", rows, order)
     for number in range(1, 6):
         rows, order = halve(rows, order)

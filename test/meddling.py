@@ -6,28 +6,16 @@ import signal
 import socket
 import struct
 import subprocess
-import time
 
 from model import write_raster
+from tool import PROGRAM, is_earlier, start_build, write_earlier, write_slow_raster
 
-EARLIER = "NDP1, earlier"
 ACL = "system.posix_acl_access"
 
 
 def suspended_build():
     """Starts a build, and suspends it once its draft has been given its space."""
-    names = set(os.listdir("work"))
-    build = subprocess.Popen(
-        [os.environ["PROGRAM"], "build", "raster", "work/o"],
-        env={**os.environ, "STET_CORES": "1"},
-        stdout=subprocess.PIPE,
-        stderr=subprocess.PIPE,
-        text=True,
-    )
-    while not any(os.path.getsize(f"work/{name}") for name in set(os.listdir("work")) - names):
-        assert build.poll() is None, "it ended before a draft was seen"
-        time.sleep(0.001)
-
+    build = start_build("raster", "work/o", cores=1, draft_size=1)
     build.send_signal(signal.SIGSTOP)
     atexit.register(build.kill)
     return build
@@ -39,20 +27,15 @@ def finish(build):
     return build.returncode, message
 
 
-def write(path, text):
-    with open(path, "w") as file:
-        file.write(text)
-
-
 def check_newcomer(make, exit_code, message):
-    write("work/o", EARLIER)
+    write_earlier("work/o")
     build = suspended_build()
     os.rename("work/o", "work/moved")
     make("work/o")
     made = os.lstat("work/o")
     code, printed = finish(build)
     assert code == exit_code and printed.startswith(f"pyramid: work/o{message}"), (code, printed)
-    assert os.lstat("work/o") == made and open("work/moved").read() == EARLIER
+    assert os.lstat("work/o") == made and is_earlier("work/moved")
     assert sorted(os.listdir("work")) == ["moved", "o"]
     os.remove("work/o")
     os.remove("work/moved")
@@ -71,7 +54,7 @@ def share_with_one_user(path):
 
 def check_permissions(*changes):
     """Makes each change in turn during a rebuild, which has to keep it."""
-    write("work/o", EARLIER)
+    write_earlier("work/o")
     for change in changes:
         build = suspended_build()
         try:
@@ -102,14 +85,13 @@ def check_crowd():
     """Builds that clear up at the same time mustn't take each other's drafts."""
     write_raster("small", [[(1.0, 1)] * 9], [0] * 9)
     for _ in range(5):
-        command = [os.environ["PROGRAM"], "build", "small", "work/o"]
+        command = [PROGRAM, "build", "small", "work/o"]
         builds = [subprocess.Popen(command, stdout=subprocess.DEVNULL) for _ in range(20)]
         assert [build.wait() for build in builds] == [0] * 20
         assert os.listdir("work") == ["o"]
 
 
-# A narrow raster is slow to pool for its size, so there's time to suspend it. Zeros take no space.
-write_raster("raster", [[(0.0, 1)] * 31], [0] * 4_000_000)
+write_slow_raster("raster")
 os.mkdir("work")
 
 for target in ["moved", "missing", "."]:

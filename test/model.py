@@ -6,8 +6,6 @@ import functools
 import math
 import os
 import struct
-import subprocess
-import time
 
 
 @functools.cache
@@ -74,8 +72,8 @@ def mean_text(mean, hole):
     return hole if math.isnan(mean) else format(decimal.Decimal(mean + 0.0), "f")
 
 
-def check_export(path, rows, order, number, window, has_counts=False, nodata=None):
-    """Takes the rows of level `number`, and compares all of an export. Returns its seconds."""
+def export_lines(rows, order, number, window, has_counts, nodata):
+    """Takes the rows of level `number`."""
     column, row, width, height = window
     left, right = column >> number, math.ceil((column + width) / 2**number)
     top, bottom = row >> number, math.ceil((row + height) / 2**number)
@@ -93,12 +91,4 @@ def check_export(path, rows, order, number, window, has_counts=False, nodata=Non
         f"NODATA_value {hole}",
     ]
 
-    options = ["--level", str(number), "--window", *map(str, window)] + ["--counts"] * has_counts
-    if nodata is not None:
-        options += ["--nodata", hole]
-    start = time.monotonic()
-    output = subprocess.check_output([os.environ["PROGRAM"], "export", *options, path])
-    seconds = time.monotonic() - start
-    expected = header + [lines[index] for index in order[top:bottom]] + [""]
-    assert output.decode().split("\n") == expected, options
-    return seconds
+    return header + [lines[index] for index in order[top:bottom]]

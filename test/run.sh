@@ -33,7 +33,7 @@ cmp expected pyramid
 
 # An output that's a link is followed, and the file that's replaced keeps its mode.
 mkdir folder
-echo 'NDP1, earlier' > folder/target
+head -c 12 expected > folder/target
 chmod 640 folder/target
 ln -s folder/target alias
 expect_exit 0 "$PROGRAM" build raster alias

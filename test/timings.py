@@ -6,7 +6,6 @@
 # exception is processor time. The system may work that out from a few ticks of its clock, so it errs
 # both ways, and its median is used.
 import math
-import os
 import random
 import resource
 import signal
@@ -16,6 +15,7 @@ import sys
 import time
 
 from model import write_raster
+from tool import PROGRAM, write_slow_raster
 
 FACTOR = 3
 TRIES = 30
@@ -25,7 +25,7 @@ LEVELS = 4  # the ones that an estimate measures
 def run(*arguments):
     """Returns the first levels' times with the total, and the processor time that the program used."""
     before = resource.getrusage(resource.RUSAGE_CHILDREN)
-    output = subprocess.check_output([os.environ["PROGRAM"], *arguments], text=True)
+    output = subprocess.check_output([PROGRAM, *arguments], text=True)
     after = resource.getrusage(resource.RUSAGE_CHILDREN)
     times = [float(line.split()[3]) for line in output.splitlines()[1:-1]]
     return times[:LEVELS] + [sum(times)], 1000 * (after.ru_utime - before.ru_utime)
@@ -78,7 +78,7 @@ def check(width, height, reading=temperature, empty_rows=0):
 def totals_if_held_up(*arguments):
     """Keeps the program suspended for most of the time. Returns its total, and its processor time."""
     before = resource.getrusage(resource.RUSAGE_CHILDREN)
-    program = subprocess.Popen([os.environ["PROGRAM"], *arguments], stdout=subprocess.PIPE, text=True)
+    program = subprocess.Popen([PROGRAM, *arguments], stdout=subprocess.PIPE, text=True)
     while program.poll() is None:
         program.send_signal(signal.SIGSTOP)
         time.sleep(0.009)
@@ -91,7 +91,7 @@ def totals_if_held_up(*arguments):
 
 
 def check_held_up():
-    write_raster("raster", [[(0.0, 1)] * 31], [0] * 2_000_000)
+    write_slow_raster("raster", 2_000_000)
     built, processor = totals_if_held_up("build", "raster", "pyramid")
     assert 0 < built <= processor, f"a build reported {built} ms, and used {processor}"
     estimated, _ = totals_if_held_up("estimate", "raster")
