@@ -22,9 +22,9 @@
     for a killed build's, and removed.
 
 ## Other rules
-- Any NaN in the input is a hole, whatever its sign and payload. A hole is written as 0x7e00.
-- A mean is the one that 64-bit floats give, rounded to the nearest half float, with ties to even.
-- A 1 by 1 raster has no coarser levels, so its pyramid is only a header. A side of 0 is refused.
+- Any NaN in a raster is a hole, whatever its sign and payload.
+- A mean that's halfway between two half floats is rounded to the even one.
+- A raster with a side of 0 is refused.
 - A raster and a pyramid have to be regular files, and not pipes.
 - An output that's the build's own raster is refused as such, whatever it holds.
 - A link at the output is followed once, as the build starts. If it's then pointed elsewhere, it stays

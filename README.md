@@ -1,46 +1,22 @@
 # Nodata Raster Pyramid
 
-`pyramid` builds the mip levels of a half-float raster in which NaN marks missing data, down to a
-single cell. Each parent is the mean of a 2 x 2 block of children, weighted by how many real cells
-lie beneath each. Those coverage counts are written alongside each level.
+`pyramid` makes zoomed-out copies of a large grid of readings, such as sea temperatures or elevations,
+that has holes where clouds or sensors left no data. The grid is called a raster. Its cells are 16-bit
+floats, and NaN marks a hole.
+
+Each copy, or level, is half as wide and half as high as the one before, down to a single cell, and
+together they make a pyramid. A level's cell is the parent of a 2 x 2 block of children. It holds their
+mean, in which each child counts for as many real cells as lie beneath it, so one lonely reading can't
+outweigh a well-covered neighbor. It also holds that count, its coverage, so that a viewer can fade
+thinly sampled areas. A parent is only a hole if all of its children are.
 
     pyramid build RASTER PYRAMID    write the pyramid, and report each level's time
     pyramid estimate RASTER         predict those times from a sample, and write nothing
     pyramid export PYRAMID OPTIONS  print a level for a GIS, as an Esri ASCII grid
 
-It exits with 1 for a bad raster or pyramid, or a file that can't be read or written, and with 2 for a
-bad command line. A level's "core time" is what the cores really spent pooling it, added up. It leaves
-out any time for which they were suspended or waiting, which "built in" includes.
-
-A build replaces an existing file only if that's empty or begins with `NDP1`, whatever its name. Any
-other file is left as it was, and the build exits with 2 before it looks at the raster. It looks at
-the output again once the new pyramid is on the disk, so only a file that takes the name in the
-moment between that and the rename can be lost.
-
-A symbolic link that's at the output from the start is followed. One that takes the pyramid's name
-during the build is neither followed nor replaced, and the build exits with 2. A folder, a pipe, a
-socket or a device stays whenever it came, and the build exits with 1.
-
-A rebuilt pyramid keeps the earlier one's mode, group and access control list, and its owner if root
-builds it. They're taken at that last look, so a change during the build counts as if it had come just
-before. If they can't be kept, or the earlier pyramid may not be written, the build exits with 1.
-
-A pyramid is written to a hidden file beside it, such as `.sea.ndp.HASH.saving~`, which stays if the
-build is killed. A build that succeeds has removed those of the builds to the same name that had ended
-by its last look, unless it isn't allowed to. It can miss one if more than 257 ran at once. Builds to one
-name may overlap, and the last to finish wins.
-
-An infinity is no reading, and only NaN marks a hole. A build refuses a raster that has an infinite
-cell as a bad one, and names the first in the file's order by its column and row, which count from 0.
-An estimate refuses no infinity. A build that's refused keeps any earlier pyramid, and leaves no new
-file.
-
-A raster must not be written during its build. Only a change of its size or modification time is
-noticed, and fails the build. After any other, such as a write through a memory map, the pyramid may
-mix old and new cells.
-
 ## Try it
-Build the program, make a 3 x 3 raster that has four 10s and a lonely 60, and pool it:
+In the project's folder, compile the program, and make a 3 x 3 raster that has four 10s, a lonely 60
+and four holes:
 
 ```sh
 stet build -o tmp/pyramid && cd tmp
@@ -50,14 +26,26 @@ from math import nan
 cells = [10, 10, 60,  10, 10, nan,  nan, nan, nan]
 open("sea.ndr", "wb").write(struct.pack("<4sII9e", b"NDR1", 3, 3, *cells))
 END
+```
+
+Build its pyramid. Your times will differ.
+
+```sh
 ./pyramid build sea.ndr sea.ndp
 ```
 
-Export level 1, and then the top. That cell is 20, and not the 35 of an unweighted mean.
+    level      width     height      core time
+        1          2          2       0.009 ms
+        2          1          1       0.003 ms
+    built in 2.618 ms, with reading and writing
+
+A level's "core time" is what the cores really spent pooling it, added up. It leaves out any time for
+which they were suspended or waiting, which "built in" includes.
+
+Export level 1. The four 10s have become one cell, and the holes are printed as -99999.
 
 ```sh
 ./pyramid export sea.ndp --level 1
-./pyramid export sea.ndp --fit 1 --place -4.5 48.25 0.125
 ```
 
     ncols 2
@@ -68,6 +56,13 @@ Export level 1, and then the top. That cell is 20, and not the 35 of an unweight
     NODATA_value -99999
     10 60
     -99999 -99999
+
+Export the level that fits in one cell, and say where the raster lies on the map. That cell is 20, and
+not the 35 of an unweighted mean.
+
+```sh
+./pyramid export sea.ndp --fit 1 --place -4.5 48.25 0.125
+```
 
     ncols 1
     nrows 1
@@ -99,17 +94,19 @@ with no exponent, needless zero or minus on zero. A hole, which is any NaN, is t
 - `--nodata`, an optional minus and 1 to 9 digits, is the value on the `NODATA_value` line, in each hole
   and in each hidden cell. The default is -99999. It's printed as other numbers are, so `-0` is 0.
 
-The first of these refusals that applies wins, and prints nothing on standard output.
-1. A malformed or repeated option, an empty window, or both or neither of `--level` and `--fit`: exit 2.
-2. A file that can't be read, or whose size or any header isn't that of a pyramid: exit 1.
-3. A level that the pyramid lacks: exit 2. That of a 1 x 1 raster has none.
-4. A window that isn't wholly inside the raster: exit 2.
-5. A damaged cell among those to export, hidden or not: exit 1. The first in the file's order is named,
-   by the level's own columns and rows. Damaged means infinite, NaN with a count, a reading with none,
-   or a count above the raster's cells beneath it. Damage elsewhere is ignored.
-6. A cell that has readings and isn't hidden, but would be printed as the nodata value: exit 2. A GIS
-   would take it for a hole. The first is named. A mean can be 0 or -32768, but never -9999 or beyond
-   65504 either way. With `--counts`, only a value above 0 can be refused.
+An export is refused for the first of these reasons that applies, and then prints nothing on standard
+output.
+1. An option is malformed or repeated, the window is empty, or both or neither of `--level` and `--fit`
+   are given (exit 2).
+2. The file can't be read, or its size or any header isn't that of a pyramid (exit 1).
+3. The pyramid lacks the level (exit 2). That of a 1 x 1 raster has no levels.
+4. The window isn't wholly inside the raster (exit 2).
+5. A cell to be exported is damaged, hidden or not (exit 1). The first in the file's order is named, by
+   the level's own columns and rows. A cell is damaged if it's infinite, is NaN with a count, is a
+   reading with none, or has a count above the raster's cells beneath it. Damage elsewhere is ignored.
+6. A cell has readings and isn't hidden, but would be printed as the nodata value (exit 2). A GIS would
+   take it for a hole. The first is named. A mean can be 0 or -32768, but never -9999 or beyond 65504
+   either way. With `--counts`, only a value above 0 can be refused.
 
 An export also exits with 1, perhaps after printing a part, if a read or a write fails, as it does
 after `| head`, or if the pyramid's size or modification time changes meanwhile. A build may replace
@@ -118,6 +115,47 @@ the pyramid during an export, which goes on with the old one.
 On four cores, a million cells from a 4 GB pyramid in the cache took 0.03 s as a square, and 0.25 s as
 one column. That column is spread over the whole level, so it takes 0.75 s on one core, and from the
 disk, as long as reading the level does. Memory stayed under 14 MB, up to 933 million cells.
+
+## What a build refuses, and what it keeps
+A build that's refused keeps any earlier pyramid, and leaves no new file.
+
+**The raster.** An infinity is no reading, and only NaN marks a hole. A build refuses a raster that has
+an infinite cell as a bad one, and names the first in the file's order by its column and row, which
+count from 0. An estimate refuses no infinity.
+
+A raster must not be written during its build. Only a change of its size or modification time is
+noticed, and fails the build. After any other, such as a write through a memory map, the pyramid may
+mix old and new cells.
+
+**An existing output.** A build replaces a file only if that's empty or begins with `NDP1`, whatever its
+name. Any other file is left as it was, and the build exits with 2 before it looks at the raster. It
+takes a last look at the output once the new pyramid is on the disk, so only a file that takes the name
+in the moment between that and the rename can be lost. Builds to one name may overlap, and the last to
+finish wins.
+
+**Links.** A symbolic link that's at the output from the start is followed. One that takes the pyramid's
+name during the build is neither followed nor replaced, and the build exits with 2. A folder, a pipe, a
+socket or a device stays whenever it came, and the build exits with 1.
+
+**Permissions.** A rebuilt pyramid keeps the earlier one's mode, group and access control list, and its
+owner if root builds it. They're taken at the last look, so a change during the build counts as if it
+had come just before. If they can't be kept, or the earlier pyramid may not be written, the build exits
+with 1.
+
+**Hidden files.** A pyramid is written to a hidden file beside it, such as `.sea.ndp.HASH.saving~`, which
+stays if the build is killed. A build that succeeds has removed those of the builds to the same name
+that had ended by its last look, unless it isn't allowed to. This has two limits:
+- The program may not list the folder, so it can miss one if more than 257 builds ran at once.
+- A file that has exactly a hidden file's name, and is empty or begins with zeros or `NDP1`, is taken
+  for a killed build's, and removed, even if you made it. Any other file of yours stays.
+
+## Exit codes
+The program exits with 0 if it succeeds. It exits with 1 for a bad raster or pyramid, or a file that
+can't be read or written, and with 2 for a bad command line. The sections above give the code of each
+other refusal.
+
+`build`, `estimate` and `--help` exit with 101 if standard output is full, and end by SIGPIPE if its
+reader has gone. A build's pyramid is saved by then.
 
 ## The files
 Numbers are little-endian, cells are IEEE 754 binary16, and rows go from top to bottom with no padding.
@@ -141,8 +179,9 @@ or high takes up to twice the raster's size on disk. An earlier pyramid keeps it
 one is whole.
 
 ## What's proved
-These hold for every input, whenever the functions return. None rests on a tested claim. Nothing says
-that the program never panics, though the pooling doesn't when its output is the right size.
+`stet prove` shows that the rules in this section hold for every input, whenever the functions return.
+None rests on a tested claim. Nothing says that the program never panics, though the pooling doesn't
+when its output is the right size.
 
 **The pooling.** A build makes every level with `Level.halve`, which computes in 32-bit or 64-bit
 floats. Either way, when a raster is halved again and again, every parent keeps these rules:
@@ -184,12 +223,12 @@ text that it prints:
 - A pyramid's first header and its size are accepted if they're a build's, and no others are.
 
 The rest of an export is only tested:
-- reading the options and passing them to these rules, reading the right bytes, and checking each
-  level's header
-- applying the rules to every cell in order, so that the cell that's named is the first in the export,
-  and a refusal comes before anything is printed
-- writing the numbers in decimals, and the same nodata value in the header, the holes and the hidden
-  cells
+- It reads the options and passes them to these rules, reads the right bytes, and checks each level's
+  header.
+- It applies the rules to every cell in order, so the cell that's named is the first in the export, and
+  a refusal comes before anything is printed.
+- It writes the numbers in decimals, and the same nodata value in the header, the holes and the hidden
+  cells.
 
 **The file.**
 - Each level's sides are the previous level's halved and rounded up, and the levels end at 1 x 1.
@@ -209,23 +248,26 @@ No proof follows the bands across the cores. The build checks that each job fini
 panics before it saves anything if not. That a job runs the band with its number is only tested.
 
 ## What's only tested
-- The last bit of a mean that's computed in 32-bit floats, as most in levels 1 to 3 are. It's compared
-  with the 64-bit one, and whole levels are compared with a model in exact integers.
-- What's in a built file. Whole files are compared with models byte for byte, up to a 70,001 x 70,001
+`stet test --scripts` tries the rules in this section on examples, on inputs that are drawn at random,
+on a simulated machine that fails, and on the real one.
+- Most means in levels 1 to 3 are computed in 32-bit floats, and their last bit is that of the 64-bit
+  mean. Whole levels are also compared with a model in exact integers.
+- A built file holds the right bytes. Whole files are compared with models, up to a 70,001 x 70,001
   raster, whose pyramid is over 4 GiB and has counts over 2^32. That test is skipped on a disk with
   under 6 GB free.
-- What an export prints. It's compared with a model for drawn rasters and options, and with another
-  at each level of that large pyramid. Every finite half float is written exactly, and none as -99999.
-- Which cell is named as damaged, or as equal to the nodata value, for drawn cuts and on 1 to 64 real
-  threads. An export fails if its output is full or closed, or its pyramid is written meanwhile. Its
-  memory was measured by hand.
-- Which infinite cell is named, for drawn rasters and cuts, and on 1 to 64 real threads.
-- Which outputs are replaced, for drawn contents, through a link, and for a file, a link, a pipe, a
-  socket or a folder that comes during the build.
-- The new pyramid's mode, owner and group, for drawn changes during a build. Access control lists are
-  tried on a real disk.
-- Which hidden files are removed, for drawn orders of builds that start, finish and are killed, and for
-  builds that clear up at once. Files with similar names stay.
+- An export prints the right text. It's compared with a model for drawn rasters and options, and with
+  another at each level of that large pyramid. Every finite half float is written exactly, and none as
+  -99999.
+- The first cell that's infinite, damaged or equal to the nodata value is the one that's named, however
+  the work is cut up, and on 1 to 64 real threads.
+- An export fails if its output is full or closed, or its pyramid is written meanwhile. Its memory was
+  measured by hand. The other commands end as "Exit codes" says if their output is lost.
+- Only an empty file or a pyramid is replaced. That's tried for drawn contents, through a link, and for
+  a file, a link, a pipe, a socket or a folder that comes during the build.
+- The new pyramid gets the right mode, owner and group, for drawn changes during a build. Access control
+  lists are tried on a real disk.
+- The right hidden files are removed, for drawn orders of builds that start, finish and are killed, and
+  for builds that clear up at once. Files with similar names stay.
 - A kill, a power cut or a failing disk leaves the old output or the new one, and a build whose output
   is its own raster is refused. One Ctrl-C, SIGTERM or SIGHUP leaves no other file behind.
 - A build fails if its raster's size or modification time changes while it's read. A disk that's too
